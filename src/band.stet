@@ -1,0 +1,13 @@
+// Ranges of frequencies. Every frequency in this program is a whole number of hertz.
+
+pub const khz = 1_000
+pub const mhz = 1_000_000
+
+// The frequencies from `low` to `high`, with both ends. It's empty if `low` is above `high`.
+pub data Band { low: Int, high: Int }
+
+pub Band is Shown {
+  fn text(self) -> Text { "{@low}..{@high}" }
+}
+
+pub fn Band.in_mhz(low: Int, high: Int) -> Band { Band { low: low * mhz, high: high * mhz } }

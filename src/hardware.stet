@@ -1,0 +1,18 @@
+// The receiver's parts, in the order that a signal meets them.
+import ./band { Band }
+
+// A band-pass filter. It's flat across `pass`, and stops everything outside `reach`. In the skirts
+// between the two, a signal is too weak to observe but strong enough to spoil an observation.
+pub data Filter { pass: Band, reach: Band }
+
+fn filter_in_mhz(low: Int, high: Int, skirt: Int) -> Filter {
+  Filter { pass: Band.in_mhz(low, high), reach: Band.in_mhz(low - skirt, high + skirt) }
+}
+
+// One feed is at the dish's focus at a time.
+pub table Feed | filter: Filter {
+  vhf          | filter_in_mhz(50, 250, skirt: 10)
+  uhf          | filter_in_mhz(544, 1088, skirt: 30)
+  l            | filter_in_mhz(856, 1712, skirt: 40)
+  s            | filter_in_mhz(1750, 3500, skirt: 50)
+}

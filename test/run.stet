@@ -1,0 +1,38 @@
+// Tries the built server on real sockets. PROGRAM is its path, and PORT is a free port.
+import exec
+import net
+import settings
+import tasks
+import unix
+import server/listener
+
+// Sends one command on a new connection, and returns the lines of its reply, which must be `ok`.
+fn ask(port: net.Port, command: Str) -> List<Text> {
+  socket = net.connect("127.0.0.1", port)
+  var connection = listener.wrap_outgoing(socket.id(), 30s), lines = List<Text>()
+  connection.send("{command}\n")
+  loop {
+    line = connection.read_line(1024).utf8_lossy()
+    if line.starts_with("error") { panic("a command was refused") }
+    lines.push(line)
+    if line.starts_with("ok") { return lines }
+  }
+}
+
+fn main() {
+  program = Env.get("PROGRAM") else panic("PROGRAM isn't set")
+  port = settings.port("PORT") else panic("PORT isn't set")
+  command = exec.any_program(program, ["--listen", "127.0.0.1:{port}"])
+  :started(server) = exec.start(command, exec.Start { output: :pipe, error: :inherit })
+    else panic("the server didn't start")
+  if Exec.stream(server, :output)?.next() is none { panic("the server didn't start") }
+
+  replies = tasks.map_index(100, _ => ask(port, "feeds"))
+  if replies.any(lines => lines.size != 5) { panic("a client didn't get the four feeds") }
+
+  // On Windows, :term is a kill.
+  stopped = exec.stop(server, :term, 10s)
+  if stopped is not :exited(0) and Process.system() is not :windows {
+    panic("the server didn't stop cleanly")
+  }
+}
