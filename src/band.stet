@@ -11,3 +11,11 @@ pub Band is Shown {
 }
 
 pub fn Band.in_mhz(low: Int, high: Int) -> Band { Band { low: low * mhz, high: high * mhz } }
+
+pub fn Band.between(a: Int, b: Int) -> Band { Band { low: min(a, b), high: max(a, b) } }
+
+pub fn Band.is_empty(self) -> Bool { @low > @high }
+
+pub fn Band.overlap(self, other: Band) -> Band {
+  Band { low: max(@low, other.low), high: min(@high, other.high) }
+}

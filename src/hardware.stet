@@ -1,5 +1,5 @@
 // The receiver's parts, in the order that a signal meets them.
-import ./band { Band }
+import ./band { Band, mhz }
 
 // A band-pass filter. It's flat across `pass`, and stops everything outside `reach`. In the skirts
 // between the two, a signal is too weak to observe but strong enough to spoil an observation.
@@ -16,3 +16,14 @@ pub table Feed | filter: Filter {
   l            | filter_in_mhz(856, 1712, skirt: 40)
   s            | filter_in_mhz(1750, 3500, skirt: 50)
 }
+
+// The filter after the first mixer, at the intermediate frequency.
+pub const first_filter: Filter = filter_in_mhz(345, 455, skirt: 15)
+
+// The filter between the second mixer and the sampler.
+pub const second_filter: Filter = filter_in_mhz(16, 112, skirt: 12)
+
+pub const sample_rate = 256 * mhz
+
+// Nothing reaches the sampler that it would alias, so it makes no mirror of its own.
+claim 0 < second_filter.reach.low and second_filter.reach.high < sample_rate / 2
