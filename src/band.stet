@@ -3,6 +3,9 @@
 pub const khz = 1_000
 pub const mhz = 1_000_000
 
+// A frequency that a client may name. The limit of 1 THz is far above any feed.
+pub type Hz = Int where 0 <= it <= 1_000_000 * mhz
+
 // The frequencies from `low` to `high`, with both ends. It's empty if `low` is above `high`.
 pub data Band { low: Int, high: Int }
 
@@ -19,3 +22,5 @@ pub fn Band.is_empty(self) -> Bool { @low > @high }
 pub fn Band.overlap(self, other: Band) -> Band {
   Band { low: max(@low, other.low), high: min(@high, other.high) }
 }
+
+pub fn Band.covers(self, other: Band) -> Bool { @low <= other.low and other.high <= @high }

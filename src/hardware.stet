@@ -1,5 +1,5 @@
 // The receiver's parts, in the order that a signal meets them.
-import ./band { Band, mhz }
+import ./band { Band, khz, mhz }
 
 // A band-pass filter. It's flat across `pass`, and stops everything outside `reach`. In the skirts
 // between the two, a signal is too weak to observe but strong enough to spoil an observation.
@@ -15,6 +15,16 @@ pub table Feed | filter: Filter {
   uhf          | filter_in_mhz(544, 1088, skirt: 30)
   l            | filter_in_mhz(856, 1712, skirt: 40)
   s            | filter_in_mhz(1750, 3500, skirt: 50)
+}
+
+// An oscillator makes any multiple of `step` that's in its range.
+pub table Oscillator | range: Band            | step: Int {
+  lo1                | Band.in_mhz(100, 4000) | 10 * mhz
+  lo2                | Band.in_mhz(250, 550)  | khz
+}
+
+pub fn Oscillator.can_make(self, frequency: Int) -> Bool {
+  @range.low <= frequency <= @range.high and frequency % @step == 0
 }
 
 // The filter after the first mixer, at the intermediate frequency.

@@ -1,12 +1,5 @@
 import ./band { mhz }
-
-fn route_in_mhz(feed: Feed, first: (Int, Conversion), second: (Int, Conversion)) -> Route {
-  Route {
-    feed,
-    first: Mixer { oscillator: first.0 * mhz, conversion: first.1 },
-    second: Mixer { oscillator: second.0 * mhz, conversion: second.1 },
-  }
-}
+import ./helpers { route_in_mhz }
 
 test "one high-side mixer flips the band, and a second flips it back" {
   once = route_in_mhz(:l, (1820, :high_side), (336, :low_side))

@@ -1,0 +1,92 @@
+// Settings that have been checked against a slice of sky, and what their channels mean.
+import ./band { Band }
+import ./hardware { Oscillator, first_filter, second_filter }
+import ./physics { Signal, arrives, is_within }
+import ./route { Route }
+import ./slice { Slice }
+
+pub type Tuning { pub readonly slice: Slice, pub readonly route: Route }
+  // No mirror band lands in any channel.
+  claim @route.is_only_way_into(@route.sampled_band(@slice.band()))
+  // All of the slice gets through the flat part of every filter.
+  claim every sky: Int {
+    if is_within(sky, @slice.band()) { passes_whole(@route, sky) }
+  }
+  // The oscillators are only asked for frequencies that they can make.
+  claim Oscillator.lo1.can_make(@route.first.oscillator)
+  claim Oscillator.lo2.can_make(@route.second.oscillator)
+
+spec fn passes_whole(route: Route, sky: Int) -> Bool {
+  intermediate = route.first.output(sky)
+  is_within(sky, route.feed.filter.pass)
+    and is_within(intermediate, first_filter.pass)
+    and is_within(route.second.output(intermediate), second_filter.pass)
+}
+
+// Why a route is no good for a slice.
+pub type Flaw =
+  | unreachable(Oscillator)
+  | outside_feed
+  | outside_first_filter(Band)
+  | outside_second_filter(Band)
+  | mirror(Band)
+
+pub fn Tuning.new(slice: Slice, route: Route) -> Tuning {
+  claim if succeeds { result.slice == slice and result.route == route }
+
+  if not Oscillator.lo1.can_make(route.first.oscillator) { fail Flaw.unreachable(:lo1) }
+  if not Oscillator.lo2.can_make(route.second.oscillator) { fail Flaw.unreachable(:lo2) }
+  if not route.feed.filter.pass.covers(slice.band()) { fail Flaw.outside_feed }
+
+  intermediate = route.first.output_band(slice.band())
+  if not first_filter.pass.covers(intermediate) { fail Flaw.outside_first_filter(intermediate) }
+
+  sampled = route.second.output_band(intermediate)
+  if not second_filter.pass.covers(sampled) { fail Flaw.outside_second_filter(sampled) }
+  if route.mirror(sampled) is some(mirror) { fail Flaw.mirror(mirror) }
+
+  Tuning { slice, route }
+}
+
+pub fn Tuning.sampled_band(self) -> Band { @route.sampled_band(@slice.band()) }
+
+// Channels are numbered from 0, upward in the sampled band.
+fn Tuning.sampled_center(self, channel: Int) -> Int {
+  require 0 <= channel < @slice.channels
+  claim is_within(result, @sampled_band())
+
+  width = @slice.channel_width()
+  @sampled_band().low + channel * width + width / 2
+}
+
+// The sky frequency at a channel's center.
+pub fn Tuning.sky_center(self, channel: Int) -> Int {
+  require 0 <= channel < @slice.channels
+
+  // The channels share the slice out equally with nothing rounded, from the top if it's flipped.
+  spec place = if @route.is_flipped() { @slice.channels - 1 - channel } else { channel }
+  claim 2 * (result - @slice.band().low) == (2 * place + 1) * @slice.channel_width()
+
+  // A signal at that frequency does land on the channel's center, and no other signal does.
+  spec first = @route.first.oscillator
+  spec second = @route.second.oscillator
+  claim arrives(
+    Signal {
+      sky: result,
+      intermediate: @route.first.output(result),
+      sampled: @sampled_center(channel),
+    },
+    @route.feed,
+    first,
+    second,
+  )
+  claim every signal: Signal {
+    if arrives(signal, @route.feed, first, second) and signal.sampled == @sampled_center(channel) {
+      signal.sky == result
+    }
+  }
+
+  sky = @route.sky_frequency(@sampled_center(channel))
+  prove is_within(sky, @slice.band()) and passes_whole(@route, sky)
+  sky
+}
