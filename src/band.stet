@@ -24,3 +24,5 @@ pub fn Band.overlap(self, other: Band) -> Band {
 }
 
 pub fn Band.covers(self, other: Band) -> Bool { @low <= other.low and other.high <= @high }
+
+pub fn Band.middle(self) -> Int { (@low + @high) / 2 }

@@ -27,6 +27,10 @@ pub fn Oscillator.can_make(self, frequency: Int) -> Bool {
   @range.low <= frequency <= @range.high and frequency % @step == 0
 }
 
+pub fn Oscillator.nearest_step(self, frequency: Int) -> Int {
+  (frequency + @step / 2).floor_div(@step) * @step
+}
+
 // The filter after the first mixer, at the intermediate frequency.
 pub const first_filter: Filter = filter_in_mhz(345, 455, skirt: 15)
 
