@@ -1,11 +1,20 @@
 // Parses the lines that clients send.
+import ./band { Hz }
+import ./hardware { Feed }
+import ./mixer { Conversion, Mixer }
+import ./planner { Request }
+import ./route { Route }
+import ./slice { ChannelCount, max_channels }
 
-pub type Command = feeds
+pub type Command = feeds | plan(Request)
 
 pub type BadLine = unknown_command | usage(Text)
 
-table Verb | usage: Str {
+const request_usage: Text = "CENTER WIDTH CHANNELS [FEED LO1 MIX1 LO2 MIX2], in whole hertz, with 1 to {max_channels} channels"
+
+table Verb | usage: Text {
   feeds    | "feeds"
+  plan     | "plan {request_usage}"
 }
 
 pub fn parse(line: [u8]) -> Command {
@@ -19,6 +28,45 @@ pub fn parse(line: [u8]) -> Command {
 fn parse_arguments(verb: Verb, arguments: [Str]) -> Command? {
   match (verb, arguments) {
     (:feeds, []) => :feeds
+    (:plan, _) => :plan(try parse_request(arguments))
     else => none
   }
+}
+
+fn parse_request(words: [Str]) -> Request? {
+  [center, width, channels, ..] = words else return none
+  Request {
+    center: try parse_frequency(center),
+    width: try parse_frequency(width),
+    channels: try ChannelCount.of(try channels.parse_digits(10)),
+    route: if words.size == 3 { none } else { try parse_route(words[3..]) },
+  }
+}
+
+fn parse_route(words: [Str]) -> Route? {
+  [feed, lo1, mix1, lo2, mix2] = words else return none
+  Route {
+    feed: try Feed.from_name(feed),
+    first: try parse_mixer(lo1, mix1),
+    second: try parse_mixer(lo2, mix2),
+  }
+}
+
+fn parse_mixer(oscillator: Str, conversion: Str) -> Mixer? {
+  Mixer {
+    oscillator: try parse_frequency(oscillator),
+    conversion: try Conversion.from_name(conversion),
+  }
+}
+
+// The last place of each is one hertz, and reading one refuses anything finer.
+type Gigahertz = Decimal(9)
+type Megahertz = Decimal(6)
+type Kilohertz = Decimal(3)
+
+fn parse_frequency(word: Str) -> Hz? {
+  if word.strip_suffix("GHz") is some(number) { return Hz.of(try Gigahertz.read(number)?.units) }
+  if word.strip_suffix("MHz") is some(number) { return Hz.of(try Megahertz.read(number)?.units) }
+  if word.strip_suffix("kHz") is some(number) { return Hz.of(try Kilohertz.read(number)?.units) }
+  Hz.of(try word.trim_suffix("Hz").parse_digits(10))
 }

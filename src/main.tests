@@ -24,6 +24,68 @@ test "lists the feeds" with scenarios {
   })
 }
 
+test "plans a band" with scenarios {
+  with_server(() => {
+    expect ask("a", "plan 1420.405752MHz 20MHz 8") == """
+      band sky=1410405752..1430405752 feed=l
+      stage1 lo1=1020000000 mix1=low_side if1=390405752..410405752
+      stage2 lo2=336406000 mix2=low_side if2=53999752..73999752
+      output channels=8 width=2500000 flipped=false
+      ok
+      """
+  })
+}
+
+test "plans with the client's own settings" with scenarios {
+  with_server(() => {
+    expect ask("a", "plan 1420MHz 20MHz 8 l 1030MHz low_side 460MHz high_side") == """
+      band sky=1410000000..1430000000 feed=l
+      stage1 lo1=1030000000 mix1=low_side if1=380000000..400000000
+      stage2 lo2=460000000 mix2=high_side if2=60000000..80000000
+      output channels=8 width=2500000 flipped=true
+      ok
+      """
+  })
+}
+
+const refused_requests: List<(Text, Text)> = [
+  (
+    "1420MHz 1MHz 3",
+    "uneven: a channel must be an even number of hertz wide, so try a width of 1000002",
+  ),
+  ("0 1000GHz 1", "no_feed: no feed covers all of that band"),
+  ("1420MHz 100MHz 1", "too_wide: no setting fits that band into 16000000..112000000"),
+  ("2620MHz 20MHz 1", "mirror: the sky at 1810000000..1830000000 would land in the channels too"),
+  (
+    "900MHz 20MHz 1 l 1300MHz high_side 336MHz low_side",
+    "mirror: the sky at 1690000000..1710000000 would land in the channels too",
+  ),
+  (
+    "900MHz 20MHz 1 l 1000GHz sum 336MHz low_side",
+    "oscillator: lo1 makes 100000000..4000000000 in steps of 10000000",
+  ),
+  (
+    "900MHz 20MHz 1 s 500MHz low_side 336MHz low_side",
+    "no_feed: that feed doesn't cover all of that band",
+  ),
+  (
+    "900MHz 20MHz 1 l 500MHz sum 336MHz low_side",
+    "filter: if1=1390000000..1410000000 isn't within 345000000..455000000",
+  ),
+  (
+    "900MHz 20MHz 1 l 500MHz low_side 336MHz sum",
+    "filter: if2=726000000..746000000 isn't within 16000000..112000000",
+  ),
+]
+
+test "says why a request is refused" with scenarios {
+  with_server(() => {
+    for (request, reason) in refused_requests {
+      expect ask("a", "plan {request}") == "error {reason}"
+    }
+  })
+}
+
 test "a line that isn't a command closes the connection" with scenarios {
   with_server(() => {
     answer = write_bytes("a", "{each("HELO dish", "")}\nfeeds\n", 1s)

@@ -1,15 +1,32 @@
 // Chooses a feed and oscillator settings for a slice. It only proposes: Tuning.new decides.
-import ./band { Band }
+import ./band { Band, Hz }
 import ./hardware { Feed, Oscillator, first_filter, second_filter }
 import ./mixer { Conversion, Mixer }
 import ./route { Route }
-import ./slice { Slice }
+import ./slice { ChannelCount, Slice }
 import ./tuning { Tuning }
 
 // Why no settings will do. `mirror` holds the one that the preferred settings would let through.
 pub type Untunable = no_feed | too_wide | mirror(Band)
 
-pub fn choose(slice: Slice) -> Tuning {
+// What an astronomer asks for. Without a route, the planner chooses one.
+pub data Request { center: Hz, width: Hz, channels: ChannelCount, route: Route? }
+
+pub fn plan(request: Request) -> Tuning {
+  // The tuning is for exactly what was asked.
+  claim if succeeds {
+    result.slice.center == request.center
+      and result.slice.width == request.width
+      and result.slice.channels == request.channels
+  }
+
+  claim if succeeds and request.route is some(route) { result.route == route }
+
+  slice = Slice(request.center, request.width, request.channels)
+  if request.route is some(route) { Tuning(slice, route) } else { choose(slice) }
+}
+
+fn choose(slice: Slice) -> Tuning {
   claim if succeeds { result.slice == slice }
 
   feeds = Feed.all.filter(feed => feed.filter.pass.covers(slice.band()))

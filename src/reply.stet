@@ -1,7 +1,12 @@
 // Words the replies. Each is any number of lines of data, and then a line that begins with `ok` or
 // `error`.
+import ./band { Band }
 import ./command { BadLine }
-import ./hardware { Feed }
+import ./hardware { Feed, first_filter, second_filter }
+import ./planner { Untunable }
+import ./route { Route }
+import ./slice { Uneven }
+import ./tuning { Flaw, Tuning }
 
 pub fn error(code: Str, explanation: Str) -> Text { "error {code}: {explanation}\n" }
 
@@ -12,8 +17,53 @@ pub fn bad_line(problem: BadLine) -> Text {
   }
 }
 
+pub fn uneven(problem: Uneven) -> Text {
+  error(
+    "uneven",
+    "a channel must be an even number of hertz wide, so try a width of {problem.next_width}",
+  )
+}
+
+pub fn untunable(reason: Untunable) -> Text {
+  match reason {
+    :no_feed => error("no_feed", "no feed covers all of that band")
+    :too_wide => error("too_wide", "no setting fits that band into {second_filter.pass}")
+    :mirror(sky) => mirror(sky)
+  }
+}
+
+pub fn flawed(flaw: Flaw) -> Text {
+  match flaw {
+    :unreachable(lo) => error("oscillator", "{lo.name} makes {lo.range} in steps of {lo.step}")
+    :outside_feed => error("no_feed", "that feed doesn't cover all of that band")
+    :outside_first_filter(band) => error("filter", "if1={band} isn't within {first_filter.pass}")
+    :outside_second_filter(band) => error("filter", "if2={band} isn't within {second_filter.pass}")
+    :mirror(sky) => mirror(sky)
+  }
+}
+
+fn mirror(sky: Band) -> Text {
+  error("mirror", "the sky at {sky} would land in the channels too")
+}
+
 pub fn feeds() -> Text { Feed.all.map(feed_line).join("") + "ok\n" }
 
 fn feed_line(feed: Feed) -> Text {
   "feed {feed.name} pass={feed.filter.pass} reach={feed.filter.reach}\n"
+}
+
+pub fn plan(tuning: Tuning) -> Text { settings_lines(tuning) + "ok\n" }
+
+fn settings_lines(tuning: Tuning) -> Text {
+  slice = tuning.slice
+  route = tuning.route
+  Route { feed, first, second } = route
+  intermediate = first.output_band(slice.band())
+  """
+    band sky={slice.band()} feed={feed.name}
+    stage1 lo1={first.oscillator} mix1={first.conversion.name} if1={intermediate}
+    stage2 lo2={second.oscillator} mix2={second.conversion.name} if2={tuning.sampled_band()}
+    output channels={slice.channels} width={slice.channel_width()} flipped={route.is_flipped()}
+
+    """
 }

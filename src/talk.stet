@@ -3,7 +3,10 @@ import net
 import tasks
 import server/listener
 import ./command { Command }
+import ./planner { Untunable }
 import ./reply
+import ./slice { Uneven }
+import ./tuning { Flaw }
 
 const max_line_size = 1024
 
@@ -25,13 +28,24 @@ pub fn handle_connection(edit connection: listener.Connection) {
       continue
     }
 
-    connection.send(run(request))
+    connection.send(answer(request))
+  }
+}
+
+fn answer(request: Command) -> Text {
+  run(request) catch e {
+    match e {
+      Uneven(problem) => reply.uneven(problem)
+      Untunable(reason) => reply.untunable(reason)
+      Flaw(flaw) => reply.flawed(flaw)
+    }
   }
 }
 
 fn run(request: Command) -> Text {
   match request {
     :feeds => reply.feeds()
+    :plan(wanted) => reply.plan(planner.plan(wanted))
   }
 }
 
