@@ -6,7 +6,7 @@ import ./planner { Request }
 import ./route { Route }
 import ./slice { ChannelCount, max_channels }
 
-pub type Command = feeds | plan(Request)
+pub type Command = feeds | plan(Request) | tune(Request) | status | wait
 
 pub type BadLine = unknown_command | usage(Text)
 
@@ -15,6 +15,9 @@ const request_usage: Text = "CENTER WIDTH CHANNELS [FEED LO1 MIX1 LO2 MIX2], in 
 table Verb | usage: Text {
   feeds    | "feeds"
   plan     | "plan {request_usage}"
+  tune     | "tune {request_usage}"
+  status   | "status"
+  wait     | "wait"
 }
 
 pub fn parse(line: [u8]) -> Command {
@@ -29,6 +32,9 @@ fn parse_arguments(verb: Verb, arguments: [Str]) -> Command? {
   match (verb, arguments) {
     (:feeds, []) => :feeds
     (:plan, _) => :plan(try parse_request(arguments))
+    (:tune, _) => :tune(try parse_request(arguments))
+    (:status, []) => :status
+    (:wait, []) => :wait
     else => none
   }
 }

@@ -18,9 +18,9 @@ pub table Feed | filter: Filter {
 }
 
 // An oscillator makes any multiple of `step` that's in its range.
-pub table Oscillator | range: Band            | step: Int {
-  lo1                | Band.in_mhz(100, 4000) | 10 * mhz
-  lo2                | Band.in_mhz(250, 550)  | khz
+pub table Oscillator | range: Band            | step: Int | settling: Duration {
+  lo1                | Band.in_mhz(100, 4000) | 10 * mhz  | 500ms
+  lo2                | Band.in_mhz(250, 550)  | khz       | 200ms
 }
 
 pub fn Oscillator.can_make(self, frequency: Int) -> Bool {
@@ -29,6 +29,11 @@ pub fn Oscillator.can_make(self, frequency: Int) -> Bool {
 
 pub fn Oscillator.nearest_step(self, frequency: Int) -> Int {
   (frequency + @step / 2).floor_div(@step) * @step
+}
+
+// It slews by a megahertz each millisecond, and then settles.
+pub fn Oscillator.lock_time(self, from: Int, to: Int) -> Duration {
+  (to - from).abs().ceil_div(mhz) * 1ms + @settling
 }
 
 // The filter after the first mixer, at the intermediate frequency.

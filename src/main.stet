@@ -1,25 +1,32 @@
 // A radio telescope's receiver, played by a TCP server. README.md has its protocol.
 import cli
 import net
+import shared_state
 import tasks
 import server/listener
-import ./talk
+import ./receiver { Receiver }
+import ./talk { Shared }
+
+type WarmUp = Duration where it >= 0s
 
 // Tunes a simulated radio telescope receiver, and shows where interference lands.
 data Options is cli.Cli {
-  listen: net.Address,  // where clients connect
+  listen: net.Address,    // where clients connect
+  warm_up: WarmUp = 30s,  // how long the receiver takes to warm up
 }
 
 // The exit code is 2 for a bad option, and 1 for any other failure.
 fn main() {
-  Options { listen: address } = cli.read<Options>("tuner")
-  has_listened = listener.serve(
-    address.host,
-    address.port,
-    talk.options,
-    port => Console.line("listening on {address.line_with_port(port)}"),
-    connection => talk.handle_connection(edit connection),
-    talk.send_goodbye,
-  )
-  if not has_listened { tasks.quit(1) }
+  Options { listen: address, warm_up } = cli.read<Options>("tuner")
+  with Shared = shared_state.new(Receiver(warm_at: Clock.monotonic() + warm_up)) {
+    has_listened = listener.serve(
+      address.host,
+      address.port,
+      talk.options,
+      port => Console.line("listening on {address.line_with_port(port)}"),
+      connection => talk.handle_connection(edit connection),
+      talk.send_goodbye,
+    )
+    if not has_listened { tasks.quit(1) }
+  }
 }

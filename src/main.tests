@@ -1,16 +1,22 @@
 // These tests run the real main on a simulated network and clock, so a wait takes no time and a
 // race can be repeated.
-import server/scenarios { checkpoint, send_sigterm, write_bytes }
+import tasks
+import server/scenarios { checkpoint, send_sigterm, wait, write_bytes }
 
 fn with_server(scenario: fn()) {
   scenarios.run(main, settings: ["--listen", "127.0.0.1:8090"], scenario)
 }
 
-// Sends a line on the named connection, which stays open, and returns what arrives within a second,
+// Sends a line on the named connection, which stays open, and returns what arrives within a minute,
 // without its last newline. A reply takes 100 ms of simulated time.
 fn ask(connection: Str, line: Str) -> Text {
-  write_bytes(connection, "{line}\n", 1s).bytes().utf8_lossy().trim_suffix("\n")
+  write_bytes(connection, "{line}\n", 1m).bytes().utf8_lossy().trim_suffix("\n")
 }
+
+fn last_line(answer: Str) -> Text { answer.lines().last() else panic("there was no reply") }
+
+// The line that ends the reply.
+fn outcome(connection: Str, line: Str) -> Text { last_line(ask(connection, line)) }
 
 test "lists the feeds" with scenarios {
   with_server(() => {
@@ -82,6 +88,45 @@ test "says why a request is refused" with scenarios {
   with_server(() => {
     for (request, reason) in refused_requests {
       expect ask("a", "plan {request}") == "error {reason}"
+      expect ask("a", "tune {request}") == "error {reason}"
+    }
+
+    wait(30s)
+    expect ask("a", "status") == "ok state=untuned"
+  })
+}
+
+test "a tuning warms up and locks, and every client sees it" with scenarios {
+  with_server(() => {
+    settings = ask("a", "plan 1660MHz 20MHz 8").trim_suffix("ok")
+    expect ask("a", "tune 1660MHz 20MHz 8")
+      .starts_with("{settings}ok setup=1 state=warming ms_left=29")
+    wait(30s)
+    expect outcome("b", "status").starts_with("ok setup=1 state=locking ms_left=")
+    expect ask("a", "wait") == "ok setup=1"
+    expect ask("b", "status") == "{settings}ok setup=1 state=ready"
+  })
+}
+
+test "a wait ends even if the receiver isn't ready" with scenarios {
+  with_server(() => {
+    expect ask("a", "wait") == "error not_now: state=untuned"
+
+    // The tune's reply mustn't be held back behind the wait.
+    early = write_bytes("a", "tune 1420MHz 20MHz 8\nwait\n", 1s).bytes().utf8_lossy()
+    expect last_line(early) == "ok setup=1 state=locking ms_left=1420"
+    expect outcome("b", "tune 3400MHz 20MHz 8").starts_with("ok setup=2")
+    expect write_bytes("a", "", 2s).bytes().starts_with("error not_now: state=locking")
+  })
+}
+
+test "clients that tune at once each get their own band and number" with scenarios {
+  with_server(() => {
+    answers =
+      simulate(only: [], () => tasks.map_index(3, i => ask("client-{i}", "tune 14{i}1MHz 2MHz 1")))
+    for i, answer in answers {
+      expect answer.starts_with("band sky=14{i}0000000..14{i}2000000 ")
+      expect answers.count(other => other.contains("ok setup={i + 1} ")) == 1
     }
   })
 }
@@ -116,5 +161,16 @@ test "a shutdown doesn't wait for an idle client" with scenarios {
     send_sigterm()
     expect since.exit_codes() == [0]
     expect checkpoint().at - since.at < 1000
+  })
+}
+
+test "a shutdown answers a waiting client at once" with scenarios {
+  with_server(() => {
+    expect write_bytes("a", "wait\n", 1s).bytes() == ""
+    since = checkpoint()
+    send_sigterm()
+    expect since.exit_codes() == [0]
+    expect checkpoint().at - since.at < 1000
+    expect write_bytes("a", "", 1s).bytes().starts_with("error not_now: state=warming")
   })
 }

@@ -4,6 +4,7 @@ import ./band { Band }
 import ./command { BadLine }
 import ./hardware { Feed, first_filter, second_filter }
 import ./planner { Untunable }
+import ./receiver { Receiver, Setup, State }
 import ./route { Route }
 import ./slice { Uneven }
 import ./tuning { Flaw, Tuning }
@@ -46,6 +47,8 @@ fn mirror(sky: Band) -> Text {
   error("mirror", "the sky at {sky} would land in the channels too")
 }
 
+pub fn not_now(state: State) -> Text { error("not_now", state_fields(state)) }
+
 pub fn feeds() -> Text { Feed.all.map(feed_line).join("") + "ok\n" }
 
 fn feed_line(feed: Feed) -> Text {
@@ -53,6 +56,26 @@ fn feed_line(feed: Feed) -> Text {
 }
 
 pub fn plan(tuning: Tuning) -> Text { settings_lines(tuning) + "ok\n" }
+
+pub fn status(receiver: Receiver, now: MonotonicTime) -> Text {
+  state = state_fields(receiver.state(now))
+  setup = receiver.setup else return "ok {state}\n"
+  settings_lines(setup.tuning) + "ok setup={setup.number} {state}\n"
+}
+
+pub fn settled(setup: Setup) -> Text { "ok setup={setup.number}\n" }
+
+fn state_fields(state: State) -> Text {
+  match state {
+    :warming(left) => "state=warming {time_left(left)}"
+    :untuned => "state=untuned"
+    :locking(left) => "state=locking {time_left(left)}"
+    :ready => "state=ready"
+  }
+}
+
+// This rounds up, so that a client which sleeps that long isn't early.
+fn time_left(left: Duration) -> Text { "ms_left={left.round_up(1ms).ms()}" }
 
 fn settings_lines(tuning: Tuning) -> Text {
   slice = tuning.slice

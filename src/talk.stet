@@ -1,12 +1,16 @@
 // Handles one connection: it reads each line, runs its command, and sends the reply.
 import net
+import shared_state { SharedState }
 import tasks
 import server/listener
 import ./command { Command }
 import ./planner { Untunable }
+import ./receiver { NotNow, Receiver }
 import ./reply
 import ./slice { Uneven }
-import ./tuning { Flaw }
+import ./tuning { Flaw, Tuning }
+
+pub shared port Shared = SharedState<Receiver>
 
 const max_line_size = 1024
 
@@ -28,7 +32,17 @@ pub fn handle_connection(edit connection: listener.Connection) {
       continue
     }
 
+    if request is :wait { wait_until_settled(edit connection) }
     connection.send(answer(request))
+  }
+}
+
+// The deadline is fixed at the start, so other clients' retuning can't make a wait endless.
+fn wait_until_settled(edit connection: listener.Connection) {
+  connection.flush()
+  deadline = snapshot().settled_at()
+  while Clock.monotonic() < deadline and not listener.is_draining() {
+    if tasks.sleep(min(deadline - Clock.monotonic(), 250ms)) is not :woke { return }
   }
 }
 
@@ -38,6 +52,7 @@ fn answer(request: Command) -> Text {
       Uneven(problem) => reply.uneven(problem)
       Untunable(reason) => reply.untunable(reason)
       Flaw(flaw) => reply.flawed(flaw)
+      NotNow(refusal) => reply.not_now(refusal.state)
     }
   }
 }
@@ -46,7 +61,20 @@ fn run(request: Command) -> Text {
   match request {
     :feeds => reply.feeds()
     :plan(wanted) => reply.plan(planner.plan(wanted))
+    :tune(wanted) => tune(planner.plan(wanted))
+    :status => reply.status(snapshot(), Clock.monotonic())
+    :wait => reply.settled(snapshot().settled_setup(Clock.monotonic()))
   }
+}
+
+fn snapshot() -> Receiver { shared_state.read(Shared, state => state) }
+
+fn tune(chosen: Tuning) -> Text {
+  shared_state.change(Shared, (state, _) => {
+    now = Clock.monotonic()
+    state.tune(chosen, now)
+    reply.status(state, now)
+  })
 }
 
 // The listener calls this whenever a connection ends, unless handle_connection returned normally.
