@@ -3,10 +3,18 @@ import ./band { Hz }
 import ./hardware { Feed }
 import ./mixer { Conversion, Mixer }
 import ./planner { Request }
+import ./receiver { RecordingSeconds, max_recording_seconds }
 import ./route { Route }
 import ./slice { ChannelCount, max_channels }
 
-pub type Command = feeds | plan(Request) | tune(Request) | status | wait
+pub type Command =
+  | feeds
+  | plan(Request)
+  | tune(Request)
+  | status
+  | wait
+  | record(setup: Int, seconds: RecordingSeconds)
+  | stop(key: Text)
 
 pub type BadLine = unknown_command | usage(Text)
 
@@ -18,6 +26,8 @@ table Verb | usage: Text {
   tune     | "tune {request_usage}"
   status   | "status"
   wait     | "wait"
+  record   | "record SETUP SECONDS, for 1 to {max_recording_seconds} seconds"
+  stop     | "stop KEY"
 }
 
 pub fn parse(line: [u8]) -> Command {
@@ -35,6 +45,9 @@ fn parse_arguments(verb: Verb, arguments: [Str]) -> Command? {
     (:tune, _) => :tune(try parse_request(arguments))
     (:status, []) => :status
     (:wait, []) => :wait
+    (:record, [setup, seconds]) =>
+      :record(try setup.parse_digits(10), try RecordingSeconds.of(try seconds.parse_digits(10)))
+    (:stop, [key]) => :stop(key)
     else => none
   }
 }

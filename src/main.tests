@@ -1,7 +1,7 @@
 // These tests run the real main on a simulated network and clock, so a wait takes no time and a
 // race can be repeated.
 import tasks
-import server/scenarios { checkpoint, send_sigterm, wait, write_bytes }
+import server/scenarios { checkpoint, close, send_sigterm, wait, write_bytes }
 
 fn with_server(scenario: fn()) {
   scenarios.run(main, settings: ["--listen", "127.0.0.1:8090"], scenario)
@@ -128,6 +128,75 @@ test "clients that tune at once each get their own band and number" with scenari
       expect answer.starts_with("band sky=14{i}0000000..14{i}2000000 ")
       expect answers.count(other => other.contains("ok setup={i + 1} ")) == 1
     }
+  })
+}
+
+fn tune_and_wait(request: Str) {
+  expect outcome("a", "tune {request}").starts_with("ok")
+  expect ask("a", "wait").starts_with("ok")
+}
+
+fn key_in(answer: Str) -> Text {
+  answer.strip_prefix("ok key=") else panic("it isn't recording")
+}
+
+test "a recording outlives its connection, and only its key stops it" with scenarios {
+  with_server(() => {
+    tune_and_wait("1420MHz 20MHz 8")
+    before = ask("b", "status")
+    key = key_in(ask("a", "record 1 600"))
+    close("a")
+
+    for client in ["a", "b"] {
+      expect ask(client, "tune 1660MHz 20MHz 8").starts_with("error not_now: state=recording")
+      expect ask(client, "record 1 1").starts_with("error not_now: state=recording")
+      expect ask(client, "stop {key[1..]}") == "error wrong_key: that isn't this recording's key"
+      expect outcome(client, "plan 1660MHz 20MHz 8") == "ok"
+      expect not ask(client, "status").contains(key)
+    }
+
+    expect ask("a", "stop {key}") == "ok"
+    expect ask("b", "status") == before
+    expect outcome("b", "tune 1660MHz 20MHz 8").starts_with("ok setup=2")
+  })
+}
+
+test "a recording ends by itself, and its key can't stop the next" with scenarios {
+  with_server(() => {
+    tune_and_wait("1420MHz 20MHz 8")
+    key = key_in(ask("a", "record 1 10"))
+    wait(9s)
+    expect outcome("a", "status").starts_with("ok setup=1 state=recording")
+    wait(1s)
+    expect ask("a", "stop {key}") == "error not_now: state=ready"
+    expect key_in(ask("b", "record 1 10")) != key
+    expect ask("a", "stop {key}").starts_with("error wrong_key")
+  })
+}
+
+test "a recording needs a locked receiver, still set as its client left it" with scenarios {
+  with_server(() => {
+    expect ask("a", "record 1 10").starts_with("error not_now: state=warming")
+    tune_and_wait("1420MHz 20MHz 8")
+    expect outcome("b", "tune 1660MHz 20MHz 8").starts_with("ok setup=2")
+    expect ask("b", "record 2 10").starts_with("error not_now: state=locking")
+    expect ask("b", "wait") == "ok setup=2"
+    expect ask("a", "record 1 10") == "error setup_changed: the receiver now has setup=2"
+    for seconds in [0, 86_401] {
+      expect ask("b", "record 2 {seconds}").starts_with("error usage")
+    }
+  })
+}
+
+test "when two recordings and a tuning race, just one wins" with scenarios {
+  with_server(() => {
+    tune_and_wait("1420MHz 20MHz 8")
+    lines = ["record 1 60", "tune 1420MHz 10MHz 8", "record 1 60"]
+    answers = simulate(only: [], () => tasks.map_index(3, i => outcome("client-{i}", lines[i])))
+    expect answers.count(answer => answer.starts_with("ok")) == 1
+
+    expected = if answers[1].starts_with("ok") { "2 state=ready" } else { "1 state=recording" }
+    expect outcome("a", "status").starts_with("ok setup={expected}")
   })
 }
 

@@ -1,5 +1,6 @@
-// The one receiver that all clients share: how it's set, and when it can be used. Warm-up and
-// locking are deadlines, so nothing has to run in the background.
+// The one receiver that all clients share: how it's set, and when it can be used. Warm-up,
+// locking and recordings end at deadlines, so nothing has to run in the background.
+import sha256
 import ./hardware { Oscillator }
 import ./tuning { Tuning }
 
@@ -9,7 +10,29 @@ pub data Lock { frequency: Int, at: MonotonicTime }
 // The settings in force. Each change gets the next number.
 pub data Setup { number: Int, tuning: Tuning, first: Lock, second: Lock }
 
-pub type Receiver { pub readonly warm_at: MonotonicTime, pub readonly setup: Setup? = none }
+// A day's limit keeps a lost key from holding the receiver for good.
+pub const max_recording_seconds = 86_400
+
+pub type RecordingSeconds = Int where 1 <= it <= max_recording_seconds
+
+// A recording outlives its client's connection, so it's owned by whoever has the key.
+pub data Recording { key: Text, ends_at: MonotonicTime }
+
+pub type Receiver {
+  pub readonly warm_at: MonotonicTime,
+  pub readonly setup: Setup? = none,
+  recording: Recording? = none,
+}
+  // Nothing is retuned during a recording.
+  claim every method {
+    if (old @recording) is not none { @setup == old @setup }
+  }
+
+  // A recording is never replaced, and only its key or its time ends it.
+  claim every method except [stop, expire] {
+    if (old @recording) is not none { @recording == old @recording }
+  }
+
   // The locks are for this tuning's frequencies, and neither comes before the warm-up's end.
   claim if @setup is some(setup) {
     setup.first.frequency == setup.tuning.route.first.oscillator
@@ -18,10 +41,9 @@ pub type Receiver { pub readonly warm_at: MonotonicTime, pub readonly setup: Set
   }
 
 // What the receiver is doing, with how much longer it will be.
-pub type State = warming(Duration) | untuned | locking(Duration) | ready
+pub type State = warming(Duration) | untuned | locking(Duration) | ready | recording(Duration)
 
-// The receiver can't do that in this state.
-pub data NotNow { state: State }
+pub type Refusal = not_now(State) | setup_changed(current: Int) | wrong_key
 
 pub fn Receiver.new(warm_at: MonotonicTime) -> Receiver { Receiver { warm_at } }
 
@@ -31,6 +53,7 @@ fn Setup.locked_at(self) -> MonotonicTime { max(@first.at, @second.at) }
 pub fn Receiver.settled_at(self) -> MonotonicTime { @setup?.locked_at() else @warm_at }
 
 pub fn Receiver.state(self, now: MonotonicTime) -> State {
+  if @recording is some(recording) { return :recording(recording.ends_at - now) }
   if now < @warm_at { return :warming(@warm_at - now) }
   setup = @setup else return :untuned
   if now < setup.locked_at() { :locking(setup.locked_at() - now) } else { :ready }
@@ -46,13 +69,15 @@ pub fn Receiver.settled_setup(self, now: MonotonicTime) -> Setup {
   claim if succeeds { @setup == result }
 
   if @setup is some(setup) and now >= setup.locked_at() { return setup }
-  fail NotNow { state: @state(now) }
+  fail Refusal.not_now(@state(now))
 }
 
 // A cold receiver takes a tuning too, and starts to lock once it's warm.
 pub fn Receiver.tune(edit self, tuning: Tuning, now: MonotonicTime) {
-  claim @setup?.tuning == tuning
+  claim succeeds == (old @recording is none)
+  claim if succeeds { @setup?.tuning == tuning }
 
+  if @recording is not none { fail Refusal.not_now(@state(now)) }
   start = max(now, @warm_at)
   @setup = Setup {
     number: (@setup?.number else 0) + 1,
@@ -72,4 +97,49 @@ fn relock(oscillator: Oscillator, previous: Lock?, frequency: Int, start: Monoto
 
   // A small jump can't cut short a large one that's still under way.
   Lock { frequency, at: max(lock.at, start + oscillator.lock_time(lock.frequency, frequency)) }
+}
+
+// The client names the setup that it means to record, since another may have retuned meanwhile.
+pub fn Receiver.record(
+  edit self,
+  number: Int,
+  seconds: RecordingSeconds,
+  key: Str,
+  now: MonotonicTime,
+) {
+  claim succeeds
+    == ((old @recording) is none
+      and @setup is some(setup)
+      and setup.number == number
+      and now >= @warm_at
+      and now >= setup.first.at
+      and now >= setup.second.at)
+  claim if succeeds {
+    @recording is some(started) and started.key == key and started.ends_at == now + seconds * 1s
+  }
+
+  if @recording is not none { fail Refusal.not_now(@state(now)) }
+  current = @settled_setup(now).number
+  if current != number { fail Refusal.setup_changed(current) }
+  @recording = Recording { key, ends_at: now + seconds * 1s }
+}
+
+pub fn Receiver.stop(edit self, key: Str, now: MonotonicTime) {
+  claim succeeds == ((old @recording) is some(running) and running.key == key)
+  claim if succeeds { @recording is none } else { @recording == old @recording }
+
+  recording = @recording else fail Refusal.not_now(@state(now))
+  if not sha256.constant_time_eq(recording.key, key) { fail Refusal.wrong_key }
+  @recording = none
+}
+
+// Ends a recording whose time is up. Call it before the other methods, with the same `now`.
+pub fn Receiver.expire(edit self, now: MonotonicTime) {
+  claim if (old @recording) is some(running) and now < running.ends_at {
+    @recording == running
+  } else {
+    @recording is none
+  }
+
+  if @recording is some(recording) and now >= recording.ends_at { @recording = none }
 }

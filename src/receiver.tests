@@ -12,7 +12,7 @@ test "locking starts when the warm-up ends" {
   receiver.tune(hydrogen(), start)
   expect receiver.state(start + 29s) == :warming(1s)
   expect receiver.state(start + 30s) == :locking(1420ms)
-  expect receiver.settled_setup(start + 31420ms - 1us) fails NotNow { state: :locking(_) }
+  expect receiver.settled_setup(start + 31420ms - 1us) fails :not_now(:locking(_))
   expect receiver.state(start + 31420ms) == :ready
 }
 
@@ -35,4 +35,18 @@ test "retuning doesn't hurry a lock" {
   receiver.tune(hydrogen(), start)
   receiver.tune(hydrogen(lo1: each(1020, 1030)), start)
   expect receiver.state(start) == :locking(1420ms)
+}
+
+test "a recording holds the tuning until its last microsecond" {
+  start = Clock.monotonic()
+  var receiver = Receiver(start)
+  receiver.tune(hydrogen(), start)
+  receiver.record(1, max_recording_seconds, "key", start + 10s)
+
+  end = start + 10s + 24h
+  receiver.expire(end - 1us)
+  expect receiver.tune(hydrogen(lo2: 330), end - 1us) fails :not_now(:recording(_))
+  receiver.expire(end)
+  receiver.tune(hydrogen(lo2: 330), end)
+  expect receiver.setup?.number == 2
 }

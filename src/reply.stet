@@ -4,7 +4,7 @@ import ./band { Band }
 import ./command { BadLine }
 import ./hardware { Feed, first_filter, second_filter }
 import ./planner { Untunable }
-import ./receiver { Receiver, Setup, State }
+import ./receiver { Receiver, Refusal, Setup, State }
 import ./route { Route }
 import ./slice { Uneven }
 import ./tuning { Flaw, Tuning }
@@ -47,15 +47,21 @@ fn mirror(sky: Band) -> Text {
   error("mirror", "the sky at {sky} would land in the channels too")
 }
 
-pub fn not_now(state: State) -> Text { error("not_now", state_fields(state)) }
+pub fn refused(refusal: Refusal) -> Text {
+  match refusal {
+    :not_now(state) => error("not_now", state_fields(state))
+    :setup_changed(current) => error("setup_changed", "the receiver now has setup={current}")
+    :wrong_key => error("wrong_key", "that isn't this recording's key")
+  }
+}
 
-pub fn feeds() -> Text { Feed.all.map(feed_line).join("") + "ok\n" }
+pub fn feeds() -> Text { Feed.all.map(feed_line).join("") + done }
 
 fn feed_line(feed: Feed) -> Text {
   "feed {feed.name} pass={feed.filter.pass} reach={feed.filter.reach}\n"
 }
 
-pub fn plan(tuning: Tuning) -> Text { settings_lines(tuning) + "ok\n" }
+pub fn plan(tuning: Tuning) -> Text { settings_lines(tuning) + done }
 
 pub fn status(receiver: Receiver, now: MonotonicTime) -> Text {
   state = state_fields(receiver.state(now))
@@ -65,12 +71,17 @@ pub fn status(receiver: Receiver, now: MonotonicTime) -> Text {
 
 pub fn settled(setup: Setup) -> Text { "ok setup={setup.number}\n" }
 
+pub fn recording(key: Str) -> Text { "ok key={key}\n" }
+
+pub const done: Text = "ok\n"
+
 fn state_fields(state: State) -> Text {
   match state {
     :warming(left) => "state=warming {time_left(left)}"
     :untuned => "state=untuned"
     :locking(left) => "state=locking {time_left(left)}"
     :ready => "state=ready"
+    :recording(left) => "state=recording {time_left(left)}"
   }
 }
 

@@ -1,11 +1,12 @@
 // Handles one connection: it reads each line, runs its command, and sends the reply.
+import codec
 import net
 import shared_state { SharedState }
 import tasks
 import server/listener
 import ./command { Command }
 import ./planner { Untunable }
-import ./receiver { NotNow, Receiver }
+import ./receiver { Receiver, RecordingSeconds, Refusal }
 import ./reply
 import ./slice { Uneven }
 import ./tuning { Flaw, Tuning }
@@ -40,7 +41,7 @@ pub fn handle_connection(edit connection: listener.Connection) {
 // The deadline is fixed at the start, so other clients' retuning can't make a wait endless.
 fn wait_until_settled(edit connection: listener.Connection) {
   connection.flush()
-  deadline = snapshot().settled_at()
+  deadline = with_receiver((state, _) => state.settled_at())
   while Clock.monotonic() < deadline and not listener.is_draining() {
     if tasks.sleep(min(deadline - Clock.monotonic(), 250ms)) is not :woke { return }
   }
@@ -52,7 +53,7 @@ fn answer(request: Command) -> Text {
       Uneven(problem) => reply.uneven(problem)
       Untunable(reason) => reply.untunable(reason)
       Flaw(flaw) => reply.flawed(flaw)
-      NotNow(refusal) => reply.not_now(refusal.state)
+      Refusal(refusal) => reply.refused(refusal)
     }
   }
 }
@@ -62,19 +63,38 @@ fn run(request: Command) -> Text {
     :feeds => reply.feeds()
     :plan(wanted) => reply.plan(planner.plan(wanted))
     :tune(wanted) => tune(planner.plan(wanted))
-    :status => reply.status(snapshot(), Clock.monotonic())
-    :wait => reply.settled(snapshot().settled_setup(Clock.monotonic()))
+    :status => with_receiver((state, now) => reply.status(state, now))
+    :wait => reply.settled(with_receiver((state, now) => state.settled_setup(now)))
+    :record(setup, seconds) => record(setup, seconds)
+    :stop(key) => stop(key)
   }
 }
 
-fn snapshot() -> Receiver { shared_state.read(Shared, state => state) }
-
-fn tune(chosen: Tuning) -> Text {
+// Runs `action` on the receiver as it is at one instant, with no other client acting meanwhile.
+fn with_receiver<R: Owned, E>(action: pure fn(edit Receiver, MonotonicTime) -> R fails E) -> R {
   shared_state.change(Shared, (state, _) => {
     now = Clock.monotonic()
+    state.expire(now)
+    action(edit state, now)
+  })
+}
+
+fn tune(chosen: Tuning) -> Text {
+  with_receiver((state, now) => {
     state.tune(chosen, now)
     reply.status(state, now)
   })
+}
+
+fn record(setup: Int, seconds: RecordingSeconds) -> Text {
+  key = codec.hex(Random.bytes(16))
+  with_receiver((state, now) => state.record(setup, seconds, key, now))
+  reply.recording(key)
+}
+
+fn stop(key: Str) -> Text {
+  with_receiver((state, now) => state.stop(key, now))
+  reply.done
 }
 
 // The listener calls this whenever a connection ends, unless handle_connection returned normally.
