@@ -26,3 +26,7 @@ pub fn Band.overlap(self, other: Band) -> Band {
 pub fn Band.covers(self, other: Band) -> Bool { @low <= other.low and other.high <= @high }
 
 pub fn Band.middle(self) -> Int { (@low + @high) / 2 }
+
+pub fn Band.width(self) -> Int {
+  if @is_empty() { 0 } else { @high - @low }
+}

@@ -54,6 +54,20 @@ test "plans with the client's own settings" with scenarios {
   })
 }
 
+test "a plan shows where interference will land in a flipped band" with scenarios {
+  with_server(() => {
+    expect ask("a", "plan 1610MHz 20MHz 10 l 2010MHz high_side 336MHz low_side") == """
+      band sky=1600000000..1620000000 feed=l
+      stage1 lo1=2010000000 mix1=high_side if1=390000000..410000000
+      stage2 lo2=336000000 mix2=low_side if2=54000000..74000000
+      output channels=10 width=2000000 flipped=true
+      rfi glonass_l1 sky=1600000000..1606000000 if2=68000000..74000000 channels=7..9
+      rfi iridium sky=1616000000..1620000000 if2=54000000..58000000 channels=0..1
+      ok
+      """
+  })
+}
+
 const refused_requests: List<(Text, Text)> = [
   (
     "1420MHz 1MHz 3",

@@ -3,6 +3,7 @@
 import ./band { Band }
 import ./command { BadLine }
 import ./hardware { Feed, first_filter, second_filter }
+import ./interference { Interferer }
 import ./planner { Untunable }
 import ./receiver { Receiver, Refusal, Setup, State }
 import ./route { Route }
@@ -61,12 +62,12 @@ fn feed_line(feed: Feed) -> Text {
   "feed {feed.name} pass={feed.filter.pass} reach={feed.filter.reach}\n"
 }
 
-pub fn plan(tuning: Tuning) -> Text { settings_lines(tuning) + done }
+pub fn plan(tuning: Tuning) -> Text { settings_lines(tuning) + landing_lines(tuning) + done }
 
 pub fn status(receiver: Receiver, now: MonotonicTime) -> Text {
   state = state_fields(receiver.state(now))
   setup = receiver.setup else return "ok {state}\n"
-  settings_lines(setup.tuning) + "ok setup={setup.number} {state}\n"
+  settings_lines(setup.tuning) + landing_lines(setup.tuning) + "ok setup={setup.number} {state}\n"
 }
 
 pub fn settled(setup: Setup) -> Text { "ok setup={setup.number}\n" }
@@ -100,4 +101,15 @@ fn settings_lines(tuning: Tuning) -> Text {
     output channels={slice.channels} width={slice.channel_width()} flipped={route.is_flipped()}
 
     """
+}
+
+fn landing_lines(tuning: Tuning) -> Text {
+  var lines = ""
+  for interferer in Interferer.all {
+    landing = interferer.landing(tuning) else continue
+    channels = "{landing.first_channel}..{landing.last_channel}"
+    lines += "rfi {interferer.name} sky={landing.sky} if2={landing.sampled} channels={channels}\n"
+  }
+
+  lines
 }
