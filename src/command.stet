@@ -1,8 +1,9 @@
 // Parses the lines that clients send.
 import ./band { Hz }
-import ./hardware { Feed }
+import ./hardware { Feed, Gain, max_gain }
 import ./mixer { Conversion, Mixer }
 import ./planner { Request }
+import ./power { Gains }
 import ./receiver { RecordingSeconds, max_recording_seconds }
 import ./route { Route }
 import ./slice { ChannelCount, max_channels }
@@ -11,6 +12,7 @@ pub type Command =
   | feeds
   | plan(Request)
   | tune(Request)
+  | gain(Gains?)
   | status
   | wait
   | record(setup: Int, seconds: RecordingSeconds)
@@ -24,6 +26,7 @@ table Verb | usage: Text {
   feeds    | "feeds"
   plan     | "plan {request_usage}"
   tune     | "tune {request_usage}"
+  gain     | "gain auto, or gain DB1 DB2 with each from 0 to {max_gain}"
   status   | "status"
   wait     | "wait"
   record   | "record SETUP SECONDS, for 1 to {max_recording_seconds} seconds"
@@ -43,6 +46,9 @@ fn parse_arguments(verb: Verb, arguments: [Str]) -> Command? {
     (:feeds, []) => :feeds
     (:plan, _) => :plan(try parse_request(arguments))
     (:tune, _) => :tune(try parse_request(arguments))
+    (:gain, ["auto"]) => :gain(none)
+    (:gain, [first, second]) =>
+      :gain(Gains { first: try parse_gain(first), second: try parse_gain(second) })
     (:status, []) => :status
     (:wait, []) => :wait
     (:record, [setup, seconds]) =>
@@ -77,6 +83,8 @@ fn parse_mixer(oscillator: Str, conversion: Str) -> Mixer? {
     conversion: try Conversion.from_name(conversion),
   }
 }
+
+fn parse_gain(word: Str) -> Gain? { Gain.of(try word.parse_digits(10)) }
 
 // The last place of each is one hertz, and reading one refuses anything finer.
 type Gigahertz = Decimal(9)

@@ -1,4 +1,4 @@
-// The receiver's parts, in the order that a signal meets them.
+// The receiver's parts, and the figures for each.
 import ./band { Band, khz, mhz }
 
 // A band-pass filter. It's flat across `pass`, and stops everything outside `reach`. In the skirts
@@ -46,3 +46,19 @@ pub const sample_rate = 256 * mhz
 
 // Nothing reaches the sampler that it would alias, so it makes no mirror of its own.
 claim 0 < second_filter.reach.low and second_filter.reach.high < sample_rate / 2
+
+// The noise of a system at 20 K.
+pub const noise_dbm_per_hz = -185.6
+
+// Gains and losses are in dB.
+pub const feed_gain = 60
+pub const mixer_loss = 7
+pub const max_gain = 30
+
+pub type Gain = Int where 0 <= it <= max_gain
+
+// An adjustable amplifier follows each mixer's filter. `limit_dbm` is what the next part can take.
+pub table Amplifier | drives: Str        | limit_dbm: Int {
+  first             | "the second mixer" | -10
+  second            | "the sampler"      | 0
+}

@@ -113,6 +113,7 @@ test "says why a request is refused" with scenarios {
 test "a tuning warms up and locks, and every client sees it" with scenarios {
   with_server(() => {
     settings = ask("a", "plan 1660MHz 20MHz 8").trim_suffix("ok")
+      + "gain db1=2 db2=17 if1_dbm=-22 if2_dbm=-12\n"
     expect ask("a", "tune 1660MHz 20MHz 8")
       .starts_with("{settings}ok setup=1 state=warming ms_left=29")
     wait(30s)
@@ -163,6 +164,8 @@ test "a recording outlives its connection, and only its key stops it" with scena
 
     for client in ["a", "b"] {
       expect ask(client, "tune 1660MHz 20MHz 8").starts_with("error not_now: state=recording")
+      expect ask(client, "gain 0 0").starts_with("error not_now: state=recording")
+      expect ask(client, "gain auto").starts_with("error not_now: state=recording")
       expect ask(client, "record 1 1").starts_with("error not_now: state=recording")
       expect ask(client, "stop {key[1..]}") == "error wrong_key: that isn't this recording's key"
       expect outcome(client, "plan 1660MHz 20MHz 8") == "ok"
@@ -211,6 +214,21 @@ test "when two recordings and a tuning race, just one wins" with scenarios {
 
     expected = if answers[1].starts_with("ok") { "2 state=ready" } else { "1 state=recording" }
     expect outcome("a", "status").starts_with("ok setup={expected}")
+  })
+}
+
+test "gains can be set by hand, short of an overload" with scenarios {
+  with_server(() => {
+    expect ask("a", "gain 5 5") == "error not_now: state=untuned"
+    tune_and_wait("1420MHz 20MHz 8")
+    by_hand = ask("a", "gain 10 5")
+    expect by_hand.ends_with("gain db1=10 db2=5 if1_dbm=-41 if2_dbm=-43\nok setup=2 state=ready")
+
+    expect ask("a", "gain 30 30") == "error overload: the sampler would get 2 dBm, and can take 0"
+    expect ask("a", "gain 31 0").starts_with("error usage")
+    expect ask("b", "record 1 10").starts_with("error setup_changed")
+    expect ask("a", "status") == by_hand
+    expect ask("a", "gain auto").contains("gain db1=29 db2=17 if1_dbm=-22 if2_dbm=-12\n")
   })
 }
 

@@ -2,13 +2,14 @@
 // locking and recordings end at deadlines, so nothing has to run in the background.
 import sha256
 import ./hardware { Oscillator }
+import ./power { Gains, Overload }
 import ./tuning { Tuning }
 
 // The frequency that an oscillator is set to, and when it's locked there.
 pub data Lock { frequency: Int, at: MonotonicTime }
 
 // The settings in force. Each change gets the next number.
-pub data Setup { number: Int, tuning: Tuning, first: Lock, second: Lock }
+pub data Setup { number: Int, tuning: Tuning, gains: Gains, first: Lock, second: Lock }
 
 // A day's limit keeps a lost key from holding the receiver for good.
 pub const max_recording_seconds = 86_400
@@ -33,6 +34,11 @@ pub type Receiver {
     if (old @recording) is not none { @recording == old @recording }
   }
 
+  // A setup's number is never used again for other settings.
+  claim every method {
+    if @setup != old @setup { (@setup?.number else 0) == ((old @setup)?.number else 0) + 1 }
+  }
+
   // The locks are for this tuning's frequencies, and neither comes before the warm-up's end.
   claim if @setup is some(setup) {
     setup.first.frequency == setup.tuning.route.first.oscillator
@@ -43,7 +49,7 @@ pub type Receiver {
 // What the receiver is doing, with how much longer it will be.
 pub type State = warming(Duration) | untuned | locking(Duration) | ready | recording(Duration)
 
-pub type Refusal = not_now(State) | setup_changed(current: Int) | wrong_key
+pub type Refusal = not_now(State) | setup_changed(current: Int) | wrong_key | overload(Overload)
 
 pub fn Receiver.new(warm_at: MonotonicTime) -> Receiver { Receiver { warm_at } }
 
@@ -82,6 +88,7 @@ pub fn Receiver.tune(edit self, tuning: Tuning, now: MonotonicTime) {
   @setup = Setup {
     number: (@setup?.number else 0) + 1,
     tuning,
+    gains: power.choose_gains(tuning.route),
     first: relock(:lo1, @setup?.first, tuning.route.first.oscillator, start),
     second: relock(:lo2, @setup?.second, tuning.route.second.oscillator, start),
   }
@@ -97,6 +104,17 @@ fn relock(oscillator: Oscillator, previous: Lock?, frequency: Int, start: Monoto
 
   // A small jump can't cut short a large one that's still under way.
   Lock { frequency, at: max(lock.at, start + oscillator.lock_time(lock.frequency, frequency)) }
+}
+
+// With no gains given, it goes back to the ones that it would choose.
+pub fn Receiver.set_gains(edit self, wanted: Gains?, now: MonotonicTime) {
+  claim @setup?.tuning == (old @setup)?.tuning
+
+  if @recording is not none { fail Refusal.not_now(@state(now)) }
+  setup = @setup else fail Refusal.not_now(:untuned)
+  gains = wanted else power.choose_gains(setup.tuning.route)
+  if power.overload(setup.tuning.route, gains) is some(overload) { fail Refusal.overload(overload) }
+  @setup = Setup { ..setup, number: setup.number + 1, gains }
 }
 
 // The client names the setup that it means to record, since another may have retuned meanwhile.

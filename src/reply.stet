@@ -5,6 +5,7 @@ import ./command { BadLine }
 import ./hardware { Feed, first_filter, second_filter }
 import ./interference { Interferer }
 import ./planner { Untunable }
+import ./power { Overload }
 import ./receiver { Receiver, Refusal, Setup, State }
 import ./route { Route }
 import ./slice { Uneven }
@@ -53,6 +54,10 @@ pub fn refused(refusal: Refusal) -> Text {
     :not_now(state) => error("not_now", state_fields(state))
     :setup_changed(current) => error("setup_changed", "the receiver now has setup={current}")
     :wrong_key => error("wrong_key", "that isn't this recording's key")
+    :overload(Overload { amplifier, dbm }) => error(
+      "overload",
+      "{amplifier.drives} would get {dbm} dBm, and can take {amplifier.limit_dbm}",
+    )
   }
 }
 
@@ -67,7 +72,10 @@ pub fn plan(tuning: Tuning) -> Text { settings_lines(tuning) + landing_lines(tun
 pub fn status(receiver: Receiver, now: MonotonicTime) -> Text {
   state = state_fields(receiver.state(now))
   setup = receiver.setup else return "ok {state}\n"
-  settings_lines(setup.tuning) + landing_lines(setup.tuning) + "ok setup={setup.number} {state}\n"
+  settings_lines(setup.tuning)
+    + gain_line(setup)
+    + landing_lines(setup.tuning)
+    + "ok setup={setup.number} {state}\n"
 }
 
 pub fn settled(setup: Setup) -> Text { "ok setup={setup.number}\n" }
@@ -101,6 +109,12 @@ fn settings_lines(tuning: Tuning) -> Text {
     output channels={slice.channels} width={slice.channel_width()} flipped={route.is_flipped()}
 
     """
+}
+
+fn gain_line(setup: Setup) -> Text {
+  gains = setup.gains
+  levels = power.levels(setup.tuning.route, gains)
+  "gain db1={gains.first} db2={gains.second} if1_dbm={levels.first} if2_dbm={levels.second}\n"
 }
 
 fn landing_lines(tuning: Tuning) -> Text {

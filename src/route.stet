@@ -13,6 +13,15 @@ pub fn Route.sky_frequency(self, sampled: Int) -> Int { @first.input(@second.inp
 
 pub fn Route.sampled_band(self, sky: Band) -> Band { @second.output_band(@first.output_band(sky)) }
 
+// The route through the same feed and oscillators that takes these products.
+pub fn Route.via(self, first: Conversion, second: Conversion) -> Route {
+  Route {
+    feed: @feed,
+    first: Mixer { ..@first, conversion: first },
+    second: Mixer { ..@second, conversion: second },
+  }
+}
+
 // The part of the sky that gets through the filters by this route, and lands in `sampled`.
 pub fn Route.source(self, sampled: Band) -> Band? {
   output = sampled.overlap(second_filter.reach)
@@ -38,12 +47,7 @@ fn Route.mirror_by(self, first: Conversion, sampled: Band) -> Band? {
 }
 
 fn Route.stray_source(self, first: Conversion, second: Conversion, sampled: Band) -> Band? {
-  other = Route {
-    feed: @feed,
-    first: Mixer { ..@first, conversion: first },
-    second: Mixer { ..@second, conversion: second },
-  }
-
+  other = @via(first, second)
   if other == self { none } else { other.source(sampled) }
 }
 

@@ -6,6 +6,7 @@ import tasks
 import server/listener
 import ./command { Command }
 import ./planner { Untunable }
+import ./power { Gains }
 import ./receiver { Receiver, RecordingSeconds, Refusal }
 import ./reply
 import ./slice { Uneven }
@@ -63,6 +64,7 @@ fn run(request: Command) -> Text {
     :feeds => reply.feeds()
     :plan(wanted) => reply.plan(planner.plan(wanted))
     :tune(wanted) => tune(planner.plan(wanted))
+    :gain(wanted) => set_gains(wanted)
     :status => with_receiver((state, now) => reply.status(state, now))
     :wait => reply.settled(with_receiver((state, now) => state.settled_setup(now)))
     :record(setup, seconds) => record(setup, seconds)
@@ -82,6 +84,13 @@ fn with_receiver<R: Owned, E>(action: pure fn(edit Receiver, MonotonicTime) -> R
 fn tune(chosen: Tuning) -> Text {
   with_receiver((state, now) => {
     state.tune(chosen, now)
+    reply.status(state, now)
+  })
+}
+
+fn set_gains(wanted: Gains?) -> Text {
+  with_receiver((state, now) => {
+    state.set_gains(wanted, now)
     reply.status(state, now)
   })
 }

@@ -1,0 +1,78 @@
+// How strong the signal is along the chain, and the gains that keep it in range.
+import ./band { Band }
+import ./hardware {
+  Amplifier, Gain, feed_gain, first_filter, max_gain, mixer_loss, noise_dbm_per_hz, second_filter,
+}
+import ./interference { Interferer }
+import ./mixer { Conversion, Mixer }
+import ./route { Route }
+
+// The room, in dB, that chosen gains leave for interference to flare up.
+const headroom = 12
+
+// The gain after each mixer.
+pub data Gains { first: Gain, second: Gain }
+
+// The total power that leaves each amplifier, in dBm, rounded up.
+pub data Levels { first: Int, second: Int }
+
+pub data Overload { amplifier: Amplifier, dbm: Int }
+
+fn to_milliwatts(dbm: F64) -> F64 { F64(10).pow(dbm / 10.0) }
+
+fn to_dbm(milliwatts: F64) -> F64 { 10.0 * milliwatts.log10() }
+
+// The noise and interference that the feed picks up from a part of the sky.
+fn milliwatts_in(sky: Band) -> F64 {
+  var total = to_milliwatts(noise_dbm_per_hz) * F64(sky.width())
+  for interferer in Interferer.all {
+    if not interferer.is_in(sky) { continue }
+    share = F64(interferer.band.overlap(sky).width()) / F64(interferer.band.width())
+    total += to_milliwatts(F64(interferer.dbm)) * share
+  }
+
+  total
+}
+
+fn whole_dbm_in(bands: [Band]) -> Int {
+  to_dbm(bands.sum(milliwatts_in)).ceil().to_int() else panic("a tuning always lets some noise in")
+}
+
+// An amplifier carries all that its filter lets in, by any route, and not only the slice.
+pub fn levels(route: Route, gains: Gains) -> Levels {
+  var past_first = List<Band>(), past_second = List<Band>()
+  for first in Conversion.all {
+    mixer = Mixer { ..route.first, conversion: first }
+    past_first.push(mixer.input_band(first_filter.reach).overlap(route.feed.filter.reach))
+    for second in Conversion.all {
+      if route.via(first, second).source(second_filter.reach) is some(sky) { past_second.push(sky) }
+    }
+  }
+
+  Levels {
+    first: whole_dbm_in(past_first) + feed_gain - mixer_loss + gains.first,
+    second: whole_dbm_in(past_second) + gains.overall(),
+  }
+}
+
+// From the feed to the sampler, in dB.
+fn Gains.overall(self) -> Int { feed_gain - 2 * mixer_loss + @first + @second }
+
+// As much gain as the headroom allows, as early as possible, where it best outweighs later noise.
+pub fn choose_gains(route: Route) -> Gains {
+  bare = levels(route, Gains { first: 0, second: 0 })
+  first = most_gain(:first, bare.first)
+  Gains { first, second: most_gain(:second, bare.second + first) }
+}
+
+fn most_gain(amplifier: Amplifier, input_dbm: Int) -> Gain {
+  (amplifier.limit_dbm - headroom - input_dbm).clamp(0, max_gain)
+}
+
+// An overloaded stage would smear interference over channels that are reported as clean.
+pub fn overload(route: Route, gains: Gains) -> Overload? {
+  Levels { first, second } = levels(route, gains)
+  if first > Amplifier.first.limit_dbm { return Overload { amplifier: :first, dbm: first } }
+  if second > Amplifier.second.limit_dbm { return Overload { amplifier: :second, dbm: second } }
+  none
+}

@@ -1,0 +1,51 @@
+import ./band { mhz }
+import ./helpers { route_in_mhz }
+import ./planner { Request }
+
+const quiet: Route = route_in_mhz(:l, (1020, :low_side), (336, :low_side))
+
+// By hand: 140 MHz of noise is -104.1 dBm at the feed, and the 122 MHz that's sampled is -104.7.
+test "a quiet band gets nearly all of the first gain" {
+  expect levels(quiet, Gains { first: 0, second: 0 }) == Levels { first: -51, second: -58 }
+  expect choose_gains(quiet) == Gains { first: 29, second: 17 }
+}
+
+test "Iridium turns the gain down from outside the slice" {
+  hydroxyl = route_in_mhz(:l, (2070, :high_side), (339, :low_side))
+  expect choose_gains(hydroxyl).first == 2
+}
+
+test "each stage may reach its limit, and no more" {
+  expect overload(quiet, Gains { first: 30, second: 28 }) is none
+  expect overload(quiet, Gains { first: 30, second: 29 }) == Overload { amplifier: :second, dbm: 1 }
+
+  loud = route_in_mhz(:l, (2070, :high_side), (339, :low_side))
+  expect overload(loud, Gains { first: 14, second: 0 }) is none
+  expect overload(loud, Gains { first: 15, second: 0 }) == Overload { amplifier: :first, dbm: -9 }
+}
+
+test "chosen gains leave the headroom all across the sky" {
+  var tuned = 0
+  for center in 51 * mhz..3500 * mhz by mhz {
+    tuning = planner.plan(Request { center, width: 2 * mhz, channels: 1, route: none }) catch _ {
+      continue
+    }
+
+    gains = choose_gains(tuning.route)
+    found = levels(tuning.route, gains)
+    expect found.first == -22 or (found.first < -22 and gains.first == max_gain)
+
+    // An interferer that only the second filter stops can cost more gain than is left to add.
+    expect found.second == -12 or (found.second < -12 and gains.second == max_gain)
+    tuned += 1
+  }
+
+  expect tuned > 3000
+}
+
+// So there are safe gains for any route that a client gives.
+test "the whole sky by all nine routes overloads nothing at no gain" {
+  everything = whole_dbm_in([Band.in_mhz(0, 4000); 9])
+  expect everything + feed_gain - mixer_loss <= Amplifier.first.limit_dbm
+  expect everything + Gains { first: 0, second: 0 }.overall() <= Amplifier.second.limit_dbm
+}
