@@ -15,6 +15,7 @@ pub type Command =
   | gain(Gains?)
   | status
   | wait
+  | spectrum
   | record(setup: Int, seconds: RecordingSeconds)
   | stop(key: Text)
 
@@ -29,6 +30,7 @@ table Verb | usage: Text {
   gain     | "gain auto, or gain DB1 DB2 with each from 0 to {max_gain}"
   status   | "status"
   wait     | "wait"
+  spectrum | "spectrum"
   record   | "record SETUP SECONDS, for 1 to {max_recording_seconds} seconds"
   stop     | "stop KEY"
 }
@@ -51,6 +53,7 @@ fn parse_arguments(verb: Verb, arguments: [Str]) -> Command? {
       :gain(Gains { first: try parse_gain(first), second: try parse_gain(second) })
     (:status, []) => :status
     (:wait, []) => :wait
+    (:spectrum, []) => :spectrum
     (:record, [setup, seconds]) =>
       :record(try setup.parse_digits(10), try RecordingSeconds.of(try seconds.parse_digits(10)))
     (:stop, [key]) => :stop(key)

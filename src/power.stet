@@ -58,6 +58,11 @@ pub fn levels(route: Route, gains: Gains) -> Levels {
 // From the feed to the sampler, in dB.
 fn Gains.overall(self) -> Int { feed_gain - 2 * mixer_loss + @first + @second }
 
+// The power at the sampler from a part of the tuned slice.
+pub fn sampled_dbm(sky: Band, gains: Gains) -> F64 {
+  to_dbm(milliwatts_in(sky)) + F64(gains.overall())
+}
+
 // As much gain as the headroom allows, as early as possible, where it best outweighs later noise.
 pub fn choose_gains(route: Route) -> Gains {
   bare = levels(route, Gains { first: 0, second: 0 })

@@ -9,6 +9,7 @@ import ./power { Overload }
 import ./receiver { Receiver, Refusal, Setup, State }
 import ./route { Route }
 import ./slice { Uneven }
+import ./spectrum
 import ./tuning { Flaw, Tuning }
 
 pub fn error(code: Str, explanation: Str) -> Text { "error {code}: {explanation}\n" }
@@ -126,4 +127,16 @@ fn landing_lines(tuning: Tuning) -> Text {
   }
 
   lines
+}
+
+pub fn channels(setup: Setup) -> Text {
+  var lines = ""
+  for number in 0..setup.tuning.slice.channels {
+    channel = spectrum.measure(setup.tuning, setup.gains, number)
+    names = channel.interferers.map(interferer => interferer.name)
+    rfi = if names.is_empty() { "none" } else { names.join(",") }
+    lines += "channel {number} sky={channel.sky} dbm={channel.dbm.to_fixed(1)} rfi={rfi}\n"
+  }
+
+  lines + settled(setup)
 }

@@ -7,19 +7,23 @@ import server/listener
 import ./command { Command }
 import ./planner { Untunable }
 import ./power { Gains }
-import ./receiver { Receiver, RecordingSeconds, Refusal }
+import ./receiver { Receiver, RecordingSeconds, Refusal, Setup }
 import ./reply
-import ./slice { Uneven }
+import ./slice { Uneven, max_channels }
 import ./tuning { Flaw, Tuning }
 
 pub shared port Shared = SharedState<Receiver>
 
 const max_line_size = 1024
 
+// A channel's line has under 80 bytes, and the text is copied as it grows.
+const spectrum_memory = 3 * 80 * max_channels
+
 pub const options: listener.Options = listener.Options {
   files_per_connection: 0,
+  memory_per_connection: spectrum_memory,
   shutdown_timeout: 4s,
-  limits: tasks.Limits { cpu: :per_slice(10s), memory: 1 << 20 },
+  limits: tasks.Limits { cpu: :per_slice(10s), memory: 2 << 20 },
 }
 
 pub fn handle_connection(edit connection: listener.Connection) {
@@ -35,6 +39,7 @@ pub fn handle_connection(edit connection: listener.Connection) {
     }
 
     if request is :wait { wait_until_settled(edit connection) }
+    if request is :spectrum { connection.reserve_memory(spectrum_memory) }
     connection.send(answer(request))
   }
 }
@@ -66,7 +71,8 @@ fn run(request: Command) -> Text {
     :tune(wanted) => tune(planner.plan(wanted))
     :gain(wanted) => set_gains(wanted)
     :status => with_receiver((state, now) => reply.status(state, now))
-    :wait => reply.settled(with_receiver((state, now) => state.settled_setup(now)))
+    :wait => reply.settled(settled_setup())
+    :spectrum => reply.channels(settled_setup())
     :record(setup, seconds) => record(setup, seconds)
     :stop(key) => stop(key)
   }
@@ -80,6 +86,8 @@ fn with_receiver<R: Owned, E>(action: pure fn(edit Receiver, MonotonicTime) -> R
     action(edit state, now)
   })
 }
+
+fn settled_setup() -> Setup { with_receiver((state, now) => state.settled_setup(now)) }
 
 fn tune(chosen: Tuning) -> Text {
   with_receiver((state, now) => {
