@@ -19,16 +19,33 @@ fn ask(port: net.Port, command: Str) -> List<Text> {
   }
 }
 
+// A hundred clients at once read the widest band in the most channels, flipped, during a recording.
+fn read_largest_spectrum(port: net.Port) {
+  _ = ask(port, "tune 1640MHz 95.993856MHz 4096")
+  _ = ask(port, "wait")
+  _ = ask(port, "record 1 86400")
+  _ = tasks.map_index(100, _ => {
+    lines = ask(port, "spectrum")
+    if lines.size != 4097 { panic("the spectrum has the wrong number of channels") }
+    for channel in 0..4096 {
+      sky = 1_687_985_210 - 23_436 * channel
+      if not lines[channel].starts_with("channel {channel} sky={sky} ") {
+        panic("a channel has the wrong frequency")
+      }
+    }
+  })
+}
+
 fn main() {
   program = Env.get("PROGRAM") else panic("PROGRAM isn't set")
   port = settings.port("PORT") else panic("PORT isn't set")
-  command = exec.any_program(program, ["--listen", "127.0.0.1:{port}"])
+  command = exec.any_program(program, ["--listen", "127.0.0.1:{port}", "--warm-up", "200ms"])
   :started(server) = exec.start(command, exec.Start { output: :pipe, error: :inherit })
     else panic("the server didn't start")
   if Exec.stream(server, :output)?.next() is none { panic("the server didn't start") }
 
-  replies = tasks.map_index(100, _ => ask(port, "feeds"))
-  if replies.any(lines => lines.size != 5) { panic("a client didn't get the four feeds") }
+  if ask(port, "feeds").size != 5 { panic("a client didn't get the four feeds") }
+  read_largest_spectrum(port)
 
   // On Windows, :term is a kill.
   stopped = exec.stop(server, :term, 10s)
