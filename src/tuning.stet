@@ -48,7 +48,12 @@ pub fn Tuning.new(slice: Slice, route: Route) -> Tuning {
   Tuning { slice, route }
 }
 
-pub fn Tuning.sampled_band(self) -> Band { @route.sampled_band(@slice.band()) }
+pub fn Tuning.sampled_band(self) -> Band {
+  // The band that's kept free of mirrors is as wide as all the channels together.
+  claim result == @route.sampled_band(@slice.band()) and result.high - result.low == @slice.width
+
+  @route.sampled_band(@slice.band())
+}
 
 // Channels are numbered from 0, upward in the sampled band.
 fn Tuning.sampled_center(self, channel: Int) -> Int {
