@@ -2,6 +2,7 @@
 
 ## Open questions
 - **What is the real hardware?** SPEC.md gives no figures, so the feeds, filters, oscillators, lock times and signal strengths are made up, loosely after the Karoo's telescopes. Replace them before trusting a result at a real dish.
+- **Must the second mixer be able to add?** Both mixers make sums, and both are checked for mirrors that way. But the second has to shift the band down to the sampler, so its filter always stops its sum.
 - **When is a mirror "through"?** Here, when any of it would land in an output channel, even by a filter's skirt or on the band's very edge. A mirror that is sampled but falls outside every channel does no harm, and is allowed.
 - **Should a recording keep data?** Here it only holds the settings still, for whatever stores the samples. Nothing is saved, so a restart is a power cycle: the recording ends, and the receiver comes back cold and untuned.
 - **Who may use the receiver?** SPEC.md names no accounts, so anyone who can reach the port may tune and record.
@@ -13,3 +14,16 @@
 4. While I'm recording, nobody changes the feed, an oscillator, the channels or a gain, and nobody else ends my recording.
 5. I never get a spectrum or start a recording before the receiver is warm and both oscillators are locked.
 6. Every channel that a known interferer lands in names it, and no other channel does.
+
+## Other rules
+- The planner takes the clean setting that best centers the band in the first filter. On a tie it prefers an unflipped band, and then the lower feed. It doesn't steer around interference.
+- Near 2.6 GHz the S feed lets a mirror in on either side, so bands there are refused. The gap grows with the band's width.
+- A band within 1 kHz of the full 96 MHz only fits if lo2 has a step close enough to center it.
+- A refused command changes nothing.
+- Every `tune` or `gain` that succeeds gets the next setup number, even if the settings are the same. The numbers start from 1 again after a restart.
+- `tune` chooses the gains afresh, and aims for 12 dB of headroom. Gains are refused if they'd give the second mixer over −10 dBm, or the sampler over 0 dBm.
+- A cold receiver takes a tuning, and starts to lock once it's warm. An oscillator that moves takes 1 ms for each megahertz, plus 500 ms for lo1 or 200 ms for lo2.
+- `wait` answers `not_now` if the receiver is still unusable afterward, because it's untuned, it was retuned meanwhile or the server is stopping.
+- A recording goes on when its client disconnects. Anyone may use `plan`, `status` and `spectrum` during it.
+- A spectrum is the average power of the noise and the interferers, so the same settings always give the same one. An interferer that only touches a channel's edge isn't in it.
+- A blank line counts as an unknown command. A line may have 1024 bytes, and a client that's silent for a minute is disconnected.

@@ -1,6 +1,80 @@
 # Radio telescope receiver tuner
 
-A TCP server that plays the receiver of a dish in the Karoo.
+A TCP server that plays the receiver of a dish in the Karoo. Ask for a slice of sky, and it chooses a feed, two oscillator settings and two gains, warms up, locks, and returns a coarse spectrum with the known interferers named.
 
     stet build
-    tmp/main --listen 127.0.0.1:7147
+    tmp/main --listen 127.0.0.1:7147 --warm-up 0s
+
+Warming up takes 30 seconds unless you say otherwise. There's no sign-in, so listen only on a network that you trust. Connect with any line client. Here `>` marks what you type:
+
+    > tune 1612.231MHz 32MHz 8
+    band sky=1596231000..1628231000 feed=l
+    stage1 lo1=2010000000 mix1=high_side if1=381769000..413769000
+    stage2 lo2=333769000 mix2=low_side if2=48000000..80000000
+    output channels=8 width=4000000 flipped=true
+    gain db1=2 db2=17 if1_dbm=-22 if2_dbm=-12
+    rfi glonass_l1 sky=1598000000..1606000000 if2=70231000..78231000 channels=5..7
+    rfi iridium sky=1616000000..1627000000 if2=49231000..60231000 channels=0..3
+    ok setup=1 state=locking ms_left=2410
+    > wait
+    ok setup=1
+    > spectrum
+    channel 0 sky=1626231000 dbm=-19.0 rfi=iridium
+    channel 1 sky=1622231000 dbm=-17.4 rfi=iridium
+    channel 2 sky=1618231000 dbm=-17.4 rfi=iridium
+    channel 3 sky=1614231000 dbm=-29.8 rfi=iridium
+    channel 4 sky=1610231000 dbm=-54.6 rfi=none
+    channel 5 sky=1606231000 dbm=-33.5 rfi=glonass_l1
+    channel 6 sky=1602231000 dbm=-30.0 rfi=glonass_l1
+    channel 7 sky=1598231000 dbm=-32.5 rfi=glonass_l1
+    ok setup=1
+    > tune 900MHz 20MHz 8 l 1300MHz high_side 336MHz low_side
+    error mirror: the sky at 1690000000..1710000000 would land in the channels too
+
+## The receiver
+
+    feed → mixer (lo1) → filter (if1) → gain → mixer (lo2) → filter (if2) → gain → sampler
+
+| Part | MHz | |
+|-|-|-|
+| feeds `vhf`, `uhf`, `l`, `s` | 50–250, 544–1088, 856–1712, 1750–3500 | skirts of 10, 30, 40 and 50 MHz |
+| lo1 | 100–4000 | steps of 10 MHz |
+| if1 | 345–455 | skirts of 15 MHz |
+| lo2 | 250–550 | steps of 1 kHz |
+| if2 | 16–112 | skirts of 12 MHz, sampled at 256 MHz |
+
+A mixer makes the `sum` (input + oscillator) and the difference, which is `low_side` (input − oscillator) or `high_side` (oscillator − input, which flips the band). A mirror is any other sky that reaches your channels by the products that you didn't want.
+
+## Commands
+
+| Command | What it does |
+|-|-|
+| `feeds` | Lists the feeds. |
+| `tune CENTER WIDTH CHANNELS` | Chooses settings and applies them. To give your own, add `FEED LO1 MIX1 LO2 MIX2`. |
+| `plan …` | Takes the same arguments, and shows the settings and the interference without changing anything. |
+| `gain DB1 DB2`, `gain auto` | Sets the gains, each from 0 to 30 dB, or chooses them again. |
+| `status` | Shows the settings, and the state: `warming`, `untuned`, `locking`, `ready` or `recording`. |
+| `wait` | Answers once the warm-up and locking that are under way have ended. |
+| `spectrum` | Gives each channel's center on the sky, its power and its interferers, in the sampler's order. |
+| `record SETUP SECONDS` | Freezes the settings for up to a day, and answers `ok key=KEY`. SETUP is the number from `tune`, `gain` or `status`, so that you can't record someone else's change by accident. |
+| `stop KEY` | Ends a recording early. |
+
+A frequency is in hertz, or has a unit (`Hz`, `kHz`, `MHz` or `GHz`), and must come to whole hertz. A band can be up to 96 MHz wide, in 1 to 4096 channels. Each channel must be an even number of hertz wide, so that its center is whole.
+
+A reply ends with a line that begins `ok` or `error CODE:`. The codes are `usage`, `uneven`, `no_feed`, `too_wide`, `oscillator`, `filter`, `mirror`, `overload`, `not_now`, `setup_changed` and `wrong_key`. After `unknown_command`, `too_long` or `full`, the server closes the connection.
+
+## What's proved, and what's tested
+
+Proved, for ideal mixers and filters as src/physics.stet describes them:
+- The channels share the band out equally, flipped or not. A signal at a channel's sky frequency lands exactly on its center, and no other signal does.
+- A tuning is for exactly the center, width and channels that were asked for. All of the band passes every filter, and the oscillators can make their settings.
+- No tuning, chosen or given, lets a mirror into any channel.
+- The settings can't change during a recording, and only its key or its time ends one.
+- A recording starts exactly when the receiver is warm, locked, not already recording, and has the setup that was named.
+- A channel of the spectrum names the listed interferers that overlap it, and no others.
+
+Only tested:
+- That a band or a setting is refused only when it has to be. Two independent models check this across the sky.
+- Reading commands, printing replies, giving the receiver the right time, and clients that act at once.
+- That a spectrum is refused until the receiver has locked, and how long locking takes.
+- Power levels, the choice of gains, overloads, and the `rfi` lines of a plan.
