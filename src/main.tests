@@ -232,6 +232,23 @@ test "gains can be set by hand, short of an overload" with scenarios {
   })
 }
 
+test "a gain doesn't hurry a lock, of either oscillator" with scenarios {
+  with_server(() => {
+    tune_and_wait("1420MHz 20MHz 8")
+
+    // One moves just lo1, and the other just lo2, which takes 328 ms.
+    request = each("3400MHz 20MHz 8", "1420MHz 20MHz 8 l 1020MHz low_side 464MHz high_side")
+    lines = "tune {request}\ngain {each("0 0", "auto")}\nspectrum\nrecord 3 10"
+    outcomes = ask("a", lines).lines().filter(line => line.contains("state="))
+    left = outcomes[0].strip_prefix("ok setup=2 state=locking ") else panic("it isn't locking")
+    expect outcomes[1..] == [
+      "ok setup=3 state=locking {left}",
+      "error not_now: state=locking {left}",
+      "error not_now: state=locking {left}",
+    ]
+  })
+}
+
 // Channel 2 has only noise: 2 MHz is -122.6 dBm at the feed, and the chain adds 46 + 10 + 5 dB.
 test "a flipped spectrum runs down the sky, and names its interferers" with scenarios {
   with_server(() => {

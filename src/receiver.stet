@@ -39,6 +39,18 @@ pub type Receiver {
     if @setup != old @setup { (@setup?.number else 0) == ((old @setup)?.number else 0) + 1 }
   }
 
+  // Only a tuning touches the locks, and nothing moves the end of the warm-up.
+  claim every method except [tune] {
+    @setup?.first == (old @setup)?.first and @setup?.second == (old @setup)?.second
+  }
+
+  claim every method { @warm_at == old @warm_at }
+
+  // A refused command changes nothing.
+  claim every method {
+    if fails { self == old self }
+  }
+
   // The locks are for this tuning's frequencies, and neither comes before the warm-up's end.
   claim if @setup is some(setup) {
     setup.first.frequency == setup.tuning.route.first.oscillator
@@ -59,6 +71,15 @@ fn Setup.locked_at(self) -> MonotonicTime { max(@first.at, @second.at) }
 pub fn Receiver.settled_at(self) -> MonotonicTime { @setup?.locked_at() else @warm_at }
 
 pub fn Receiver.state(self, now: MonotonicTime) -> State {
+  // It's only called ready or recording when it is.
+  claim (result is :recording(_)) == (@recording is not none)
+  claim (result is :ready)
+    == (@recording is none
+      and @setup is some(setup)
+      and now >= @warm_at
+      and now >= setup.first.at
+      and now >= setup.second.at)
+
   if @recording is some(recording) { return :recording(recording.ends_at - now) }
   if now < @warm_at { return :warming(@warm_at - now) }
   setup = @setup else return :untuned
@@ -109,6 +130,15 @@ fn relock(oscillator: Oscillator, previous: Lock?, frequency: Int, start: Monoto
 // With no gains given, it goes back to the ones that it would choose.
 pub fn Receiver.set_gains(edit self, wanted: Gains?, now: MonotonicTime) {
   claim @setup?.tuning == (old @setup)?.tuning
+
+  // Any gains that overload nothing are taken as they are, once it's tuned and not recording.
+  claim if (old @recording) is none and (old @setup) is some(was) {
+    asked = wanted else power.choose_gains(was.tuning.route)
+    succeeds == (power.overload(was.tuning.route, asked) is none)
+      and if succeeds { @setup?.gains == asked and @setup?.number == was.number + 1 }
+  } else {
+    fails
+  }
 
   if @recording is not none { fail Refusal.not_now(@state(now)) }
   setup = @setup else fail Refusal.not_now(:untuned)
