@@ -22,7 +22,8 @@
 - A refused command changes nothing.
 - Every `tune` or `gain` that succeeds gets the next setup number, even if the settings are the same. The numbers start from 1 again after a restart.
 - `tune` chooses the gains afresh, and aims for 12 dB of headroom. Gains are refused if they'd give the second mixer over −10 dBm, or the sampler over 0 dBm.
-- A cold receiver takes a tuning, and starts to lock once it's warm. An oscillator that moves takes 1 ms for each megahertz, plus 500 ms for lo1 or 200 ms for lo2.
+- A cold receiver takes a tuning, and starts to lock once it's warm. An oscillator that moves takes 1 ms for each megahertz, plus 500 ms for lo1 or 200 ms for lo2. It starts from the bottom of its range.
+- An oscillator that's retuned as it slews is timed from its last setting or from where it has got to, whichever is farther. Retuning never brings a lock forward.
 - `wait` answers `not_now` if the receiver is still unusable afterward, because it's untuned, it was retuned meanwhile or the server is stopping.
 - A recording goes on when its client disconnects. Anyone may use `plan`, `status` and `spectrum` during it.
 - A spectrum is the average power of the noise and the interferers, so the same settings always give the same one. An interferer that only touches a channel's edge isn't in it.

@@ -2,11 +2,9 @@
 // locking and recordings end at deadlines, so nothing has to run in the background.
 import sha256
 import ./hardware { Oscillator }
+import ./lock { Lock }
 import ./power { Gains, Overload }
 import ./tuning { Tuning }
-
-// The frequency that an oscillator is set to, and when it's locked there.
-pub data Lock { frequency: Int, at: MonotonicTime }
 
 // The settings in force. Each change gets the next number.
 pub data Setup { number: Int, tuning: Tuning, gains: Gains, first: Lock, second: Lock }
@@ -116,15 +114,7 @@ pub fn Receiver.tune(edit self, tuning: Tuning, now: MonotonicTime) {
 }
 
 fn relock(oscillator: Oscillator, previous: Lock?, frequency: Int, start: MonotonicTime) -> Lock {
-  lock = previous else return Lock {
-    frequency,
-    at: start + oscillator.lock_time(oscillator.range.low, frequency),
-  }
-
-  if lock.frequency == frequency { return lock }
-
-  // A small jump can't cut short a large one that's still under way.
-  Lock { frequency, at: max(lock.at, start + oscillator.lock_time(lock.frequency, frequency)) }
+  previous?.moved_to(frequency, start) else Lock(oscillator, frequency, start)
 }
 
 // With no gains given, it goes back to the ones that it would choose.

@@ -33,8 +33,39 @@ test "retuning doesn't hurry a lock" {
   start = Clock.monotonic()
   var receiver = Receiver(start)
   receiver.tune(hydrogen(), start)
-  receiver.tune(hydrogen(lo1: each(1020, 1030)), start)
-  expect receiver.state(start) == :locking(1420ms)
+  (lo1, left) = each((1010, 1420ms), (1020, 1420ms), (1030, 1430ms))
+  receiver.tune(hydrogen(lo1), start)
+  expect receiver.state(start) == :locking(left)
+}
+
+test "retuning in hops is no faster than going straight there" {
+  start = Clock.monotonic()
+  var receiver = Receiver(start + each(0s, 30s))
+  for lo1 in [990, 1020, 1050] { receiver.tune(hydrogen(lo1, 1420 - 64 - lo1), start) }
+  expect receiver.settled_at() == receiver.warm_at + 950ms + 500ms
+}
+
+test "an oscillator that's retuned as it slews goes on from where it has got to" {
+  start = Clock.monotonic()
+  var receiver = Receiver(start)
+  low = hydrogen()
+  high = Tuning(slice_in_mhz(3400, 20), route_in_mhz(:s, (3800, :high_side), (336, :low_side)))
+  middle = Tuning(slice_in_mhz(2400, 20), route_in_mhz(:s, (2000, :low_side), (336, :low_side)))
+
+  // It has slewed from 100 MHz up to 1100.
+  receiver.tune(middle, start)
+  receiver.tune(high, start + 1s)
+  expect receiver.state(start + 1s) == :locking(2700ms + 500ms)
+
+  // It has slewed from 3800 MHz down to 3500.
+  receiver.tune(middle, start + 10s)
+  receiver.tune(low, start + 10300ms)
+  expect receiver.state(start + 10300ms) == :locking(2480ms + 500ms)
+
+  // It's at 1120 MHz, but turning back never takes less than the distance between the settings.
+  receiver.tune(middle, start + 20s)
+  receiver.tune(low, start + 20100ms)
+  expect receiver.state(start + 20100ms) == :locking(980ms + 500ms)
 }
 
 test "a recording holds the tuning until its last microsecond" {
