@@ -9,28 +9,57 @@ pub type Lock {
   pub readonly at: MonotonicTime,
   from: Int,
   since: MonotonicTime,
+  origin: ProofOnly<Departure>,
+}
+  // However often it's retuned on the way, it's never locked sooner than if it had gone straight
+  // from where it was last locked.
+  claim @at >= earliest_lock(@oscillator, @origin.frequency, @origin.at, @frequency)
+  // These two say that each leg of the way keeps to the slew rate, which the first follows from.
+  claim @origin.at <= @since
+    and (@from - @origin.frequency).abs() <= (@since - @origin.at).ms() * mhz
+  claim @at >= earliest_lock(@oscillator, @from, @since, @frequency)
+
+// Where an oscillator was last at rest, and when it left.
+data Departure { frequency: Int, at: MonotonicTime }
+
+// A millisecond for each megahertz or part of one, and then the time to settle. This mustn't share
+// Oscillator.lock_time, which it checks.
+pub spec fn earliest_lock(
+  oscillator: Oscillator,
+  from: Int,
+  start: MonotonicTime,
+  to: Int,
+) -> MonotonicTime {
+  megahertz = (max(from, to) - min(from, to) + 999_999) / 1_000_000
+  start + (megahertz * 1ms + oscillator.settling)
 }
 
 // Its first setting, which it slews to from the bottom of its range.
 pub fn Lock.new(oscillator: Oscillator, frequency: Int, start: MonotonicTime) -> Lock {
   from = oscillator.range.low
   at = start + oscillator.lock_time(from, frequency)
-  Lock { oscillator, frequency, at, from, since: start }
+  spec origin = Departure { frequency: from, at: start }
+  Lock { oscillator, frequency, at, from, since: start, origin: proof_only(origin) }
 }
 
-pub fn Lock.moved_to(self, frequency: Int, start: MonotonicTime) -> Lock {
+pub fn Lock.moved_to(self, frequency: Int, now: MonotonicTime) -> Lock {
   if frequency == @frequency { return self }
+  start = max(now, @since)
 
   // It may not have reached its last setting, so it's timed from where it has got to as well.
   from = @position(start)
   delay = max(@oscillator.lock_time(@frequency, frequency), @oscillator.lock_time(from, frequency))
 
   // A small jump can't cut short a large one that's still under way.
-  Lock { ..self, frequency, at: max(@at, start + delay), from, since: max(@since, start) }
+  at = max(@at, start + delay)
+  spec origin = if start >= @at { Departure { frequency: @frequency, at: start } } else { @origin }
+  Lock { oscillator: @oscillator, frequency, at, from, since: start, origin: proof_only(origin) }
 }
 
 fn Lock.position(self, now: MonotonicTime) -> Int {
+  require now >= @since
+
   if now >= @at { return @frequency }
-  slewed = max(now - @since, 0s).ms() * mhz
+  slewed = (now - @since).ms() * mhz
   @frequency.clamp(@from - slewed, @from + slewed)
 }

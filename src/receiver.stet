@@ -2,7 +2,7 @@
 // locking and recordings end at deadlines, so nothing has to run in the background.
 import sha256
 import ./hardware { Oscillator }
-import ./lock { Lock }
+import ./lock { Lock, earliest_lock }
 import ./power { Gains, Overload }
 import ./tuning { Tuning }
 
@@ -51,7 +51,9 @@ pub type Receiver {
 
   // The locks are for this tuning's frequencies, and neither comes before the warm-up's end.
   claim if @setup is some(setup) {
-    setup.first.frequency == setup.tuning.route.first.oscillator
+    setup.first.oscillator == :lo1
+      and setup.second.oscillator == :lo2
+      and setup.first.frequency == setup.tuning.route.first.oscillator
       and setup.second.frequency == setup.tuning.route.second.oscillator
       and min(setup.first.at, setup.second.at) >= @warm_at
   }
@@ -101,6 +103,10 @@ pub fn Receiver.settled_setup(self, now: MonotonicTime) -> Setup {
 pub fn Receiver.tune(edit self, tuning: Tuning, now: MonotonicTime) {
   claim succeeds == (old @recording is none)
   claim if succeeds { @setup?.tuning == tuning }
+  claim if succeeds and @setup is some(setup) {
+    is_timed_right(setup.first, (old @setup)?.first, max(now, @warm_at))
+      and is_timed_right(setup.second, (old @setup)?.second, max(now, @warm_at))
+  }
 
   if @recording is not none { fail Refusal.not_now(@state(now)) }
   start = max(now, @warm_at)
@@ -111,6 +117,16 @@ pub fn Receiver.tune(edit self, tuning: Tuning, now: MonotonicTime) {
     first: relock(:lo1, @setup?.first, tuning.route.first.oscillator, start),
     second: relock(:lo2, @setup?.second, tuning.route.second.oscillator, start),
   }
+}
+
+// An oscillator that moves is unlocked for its lock time, and no longer if it was at rest. One that
+// doesn't move keeps its lock, and no lock is ever brought forward.
+spec fn is_timed_right(lock: Lock, previous: Lock?, start: MonotonicTime) -> Bool {
+  from = previous?.frequency else lock.oscillator.range.low
+  due = earliest_lock(lock.oscillator, from, start, lock.frequency)
+  was = previous else return lock.at == due
+  if lock.frequency == was.frequency { return lock.at == was.at }
+  if was.at <= start { lock.at == due } else { lock.at >= max(due, was.at) }
 }
 
 fn relock(oscillator: Oscillator, previous: Lock?, frequency: Int, start: MonotonicTime) -> Lock {
