@@ -123,6 +123,19 @@ test "a tuning warms up and locks, and every client sees it" with scenarios {
   })
 }
 
+test "the warm-up takes as long as it's told to, from each start" with scenarios {
+  with_server(() => {
+    tune_and_wait("1420MHz 20MHz 8")
+    _ = key_in(ask("a", "record 1 600"))
+
+    scenarios.start(["--listen", "127.0.0.1:8090", "--warm-up", "5s"])
+    wait(4s)
+    expect ask("b", "status").starts_with("ok state=warming")
+    wait(1s)
+    expect ask("b", "status") == "ok state=untuned"
+  })
+}
+
 test "a wait ends even if the receiver isn't ready" with scenarios {
   with_server(() => {
     expect ask("a", "wait") == "error not_now: state=untuned"

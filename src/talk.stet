@@ -27,6 +27,9 @@ pub const options: listener.Options = listener.Options {
 }
 
 pub fn handle_connection(edit connection: listener.Connection) {
+  // No command gets around the receiver's rules by making a new one.
+  claim never uses Receiver.new
+
   loop {
     connection.mark_idle()  // A shutdown doesn't wait for a connection that is between requests.
     line = connection.read_line(max_line_size)
@@ -65,6 +68,15 @@ fn answer(request: Command) -> Text {
 }
 
 fn run(request: Command) -> Text {
+  // The receiver is only changed as the client asked.
+  claim before Receiver.tune(_, tuning, _) {
+    request is :tune(wanted) and last planner.plan(wanted) returned tuning
+  }
+
+  claim before Receiver.set_gains(_, gains, _) { request == :gain(gains) }
+  claim before Receiver.record(_, setup, seconds, _, _) { request == :record(setup, seconds) }
+  claim before Receiver.stop(_, key, _) { request is :stop(given) and key == given }
+
   match request {
     :feeds => reply.feeds()
     :plan(wanted) => reply.plan(planner.plan(wanted))
