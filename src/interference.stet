@@ -35,6 +35,27 @@ pub fn Interferer.is_in(self, sky: Band) -> Bool { @band.overlap(sky).width() > 
 pub data Landing { sky: Band, sampled: Band, first_channel: Int, last_channel: Int }
 
 pub fn Interferer.landing(self, tuning: Tuning) -> Landing? {
+  // There's a landing exactly when a hertz or more of it is in the slice, and it's for that part.
+  spec band = tuning.slice.band()
+  claim (result is not none) == (@band.low < band.high and band.low < @band.high)
+  claim if result is some(found) {
+    found.sky.low == max(@band.low, band.low)
+      and found.sky.high == min(@band.high, band.high)
+      and found.sampled == tuning.route.sampled_band(found.sky)
+      and 0 <= found.first_channel <= found.last_channel < tuning.slice.channels
+  }
+
+  // Its channels are those that it has a hertz or more in.
+  claim if result is some(found) {
+    bottom = tuning.sampled_band().low
+    width = tuning.slice.channel_width()
+    every channel in 0..tuning.slice.channels {
+      (found.first_channel <= channel <= found.last_channel)
+        == (found.sampled.low < bottom + (channel + 1) * width
+          and bottom + channel * width < found.sampled.high)
+    }
+  }
+
   if not @is_in(tuning.slice.band()) { return none }
 
   sky = @band.overlap(tuning.slice.band())

@@ -1,6 +1,7 @@
 // What comes out of each channel.
 import ./band { Band }
 import ./interference { Interferer }
+import ./physics { Signal, arrives, is_within }
 import ./power { Gains }
 import ./tuning { Tuning }
 
@@ -26,4 +27,56 @@ pub fn measure(tuning: Tuning, gains: Gains, channel: Int) -> Channel {
     dbm: power.sampled_dbm(covered, gains),
     interferers: Interferer.all.filter(interferer => interferer.is_in(covered)),
   }
+}
+
+// The `rfi` lines of `plan`, `tune` and `status` name the same channels as the spectrum does.
+pub proof fn landings_match(tuning: Tuning, gains: Gains, interferer: Interferer, channel: Int) {
+  require 0 <= channel < tuning.slice.channels
+  claim measure(tuning, gains, channel).interferers.has(interferer)
+    == (interferer.landing(tuning) is some(landing)
+      and landing.first_channel <= channel <= landing.last_channel)
+
+  width = tuning.slice.channel_width()
+  band = tuning.slice.band()
+  center = tuning.sky_center(channel)
+  below = channel * width
+  prove 0 <= below and below + width <= band.high - band.low
+  prove if tuning.route.is_flipped() {
+    2 * (band.high - center) == 2 * below + width
+  } else {
+    2 * (center - band.low) == 2 * below + width
+  }
+
+  if interferer.landing(tuning) is some(landing) {
+    bottom = tuning.sampled_band().low
+    prove (landing.first_channel <= channel <= landing.last_channel)
+      == (landing.sampled.low - bottom < below + width and below < landing.sampled.high - bottom)
+    prove if tuning.route.is_flipped() {
+      landing.sampled.low - bottom == band.high - landing.sky.high
+        and landing.sampled.high - bottom == band.high - landing.sky.low
+    } else {
+      landing.sampled.low - bottom == landing.sky.low - band.low
+        and landing.sampled.high - bottom == landing.sky.high - band.low
+    }
+  }
+}
+
+// However an interferer's signal gets through the hardware, the channel that it ends up in names
+// it.
+pub proof fn no_interference_is_hidden(
+  tuning: Tuning,
+  gains: Gains,
+  interferer: Interferer,
+  channel: Int,
+  signal: Signal,
+) {
+  require 0 <= channel < tuning.slice.channels
+  require is_within(signal.sky, interferer.band)
+  require arrives(
+    signal, tuning.route.feed, tuning.route.first.oscillator, tuning.route.second.oscillator,
+  )
+  require 0
+    < signal.sampled - tuning.sampled_band().low - channel * tuning.slice.channel_width()
+    < tuning.slice.channel_width()
+  claim measure(tuning, gains, channel).interferers.has(interferer)
 }
