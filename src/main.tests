@@ -68,6 +68,26 @@ test "a plan shows where interference will land in a flipped band" with scenario
   })
 }
 
+test "every reply names the same channels when the first mixer adds" with scenarios {
+  with_server(() => {
+    landings = """
+
+      rfi fm_radio sky=100000000..108000000 if2=54000000..62000000 channels=0..1
+      rfi airband sky=118000000..120000000 if2=72000000..74000000 channels=3..3
+      ok
+      """
+    for line in ["plan 110MHz 20MHz 4", "tune 110MHz 20MHz 4", "gain auto", "status"] {
+      answer = ask("a", line)
+      expect answer.contains(" mix1=sum ") and answer.contains(landings)
+      expect answer.count("rfi") == 2
+    }
+
+    expect ask("a", "wait") == "ok setup=2"
+    expect ask("a", "spectrum").lines().filter_map(line => line.cut_text(" rfi=").1)
+      == ["fm_radio", "fm_radio", "none", "airband"]
+  })
+}
+
 const refused_requests: List<(Text, Text)> = [
   (
     "1420MHz 1MHz 3",

@@ -9,7 +9,7 @@ import ./power { Overload }
 import ./receiver { Receiver, Refusal, Setup, State }
 import ./route { Route }
 import ./slice { Uneven }
-import ./spectrum
+import ./spectrum { Channel }
 import ./tuning { Flaw, Tuning }
 
 pub fn error(code: Str, explanation: Str) -> Text { "error {code}: {explanation}\n" }
@@ -68,9 +68,21 @@ fn feed_line(feed: Feed) -> Text {
   "feed {feed.name} pass={feed.filter.pass} reach={feed.filter.reach}\n"
 }
 
-pub fn plan(tuning: Tuning) -> Text { settings_lines(tuning) + landing_lines(tuning) + done }
+pub fn plan(tuning: Tuning) -> Text {
+  claim result == settings_lines(tuning) + rfi_lines(tuning) + "ok\n"
+
+  settings_lines(tuning) + landing_lines(tuning) + done
+}
 
 pub fn status(receiver: Receiver, now: MonotonicTime) -> Text {
+  claim if receiver.setup is some(setup) {
+    result
+      == settings_lines(setup.tuning)
+        + gain_line(setup)
+        + rfi_lines(setup.tuning)
+        + "ok setup={setup.number} {state_fields(receiver.state(now))}\n"
+  }
+
   state = state_fields(receiver.state(now))
   setup = receiver.setup else return "ok {state}\n"
   settings_lines(setup.tuning)
@@ -118,9 +130,23 @@ fn gain_line(setup: Setup) -> Text {
   "gain db1={gains.first} db2={gains.second} if1_dbm={levels.first} if2_dbm={levels.second}\n"
 }
 
+// A line for each interferer that has a landing, and for no other.
+spec fn rfi_lines(tuning: Tuning) -> [u8] {
+  Interferer.all.flat_map(interferer => rfi_line(interferer, tuning))
+}
+
+spec fn rfi_line(interferer: Interferer, tuning: Tuning) -> [u8] {
+  landing = interferer.landing(tuning) else return []
+  "rfi {interferer.name} sky={landing.sky} if2={landing.sampled} channels={landing.first_channel}..{landing.last_channel}\n"
+}
+
 fn landing_lines(tuning: Tuning) -> Text {
+  claim result == rfi_lines(tuning)
+
   var lines = ""
-  for interferer in Interferer.all {
+  for at, interferer in Interferer.all {
+    invariant lines == Interferer.all[..at].flat_map(earlier => rfi_line(earlier, tuning))
+
     landing = interferer.landing(tuning) else continue
     channels = "{landing.first_channel}..{landing.last_channel}"
     lines += "rfi {interferer.name} sky={landing.sky} if2={landing.sampled} channels={channels}\n"
@@ -130,8 +156,13 @@ fn landing_lines(tuning: Tuning) -> Text {
 }
 
 pub fn channels(setup: Setup) -> Text {
+  // A line for every channel, in order.
+  claim result == channel_lines(setup, setup.tuning.slice.channels) + settled(setup)
+
   var lines = ""
   for number in 0..setup.tuning.slice.channels {
+    invariant lines == channel_lines(setup, number)
+
     channel = spectrum.measure(setup.tuning, setup.gains, number)
     names = channel.interferers.map(interferer => interferer.name)
     rfi = if names.is_empty() { "none" } else { names.join(",") }
@@ -139,4 +170,18 @@ pub fn channels(setup: Setup) -> Text {
   }
 
   lines + settled(setup)
+}
+
+spec fn channel_lines(setup: Setup, count: Int) -> [u8] {
+  require 0 <= count <= setup.tuning.slice.channels
+
+  range_list(0, count)
+    .flat_map(number => channel_line(number, spectrum.measure(setup.tuning, setup.gains, number)))
+}
+
+spec fn channel_line(number: Int, channel: Channel) -> [u8] {
+  names = channel.interferers.map(interferer => interferer.name)
+  "channel {number} sky={channel.sky} dbm={channel.dbm.to_fixed(1)} rfi=".bytes
+    + (if names.is_empty() { "none".bytes } else { names.join(",").bytes })
+    + "\n"
 }

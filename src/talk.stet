@@ -77,6 +77,16 @@ fn run(request: Command) -> Text {
   claim before Receiver.record(_, setup, seconds, _, _) { request == :record(setup, seconds) }
   claim before Receiver.stop(_, key, _) { request is :stop(given) and key == given }
 
+  // The settings, the landings and the spectrum are sent as they were worked out.
+  claim if succeeds {
+    match request {
+      :plan(wanted) => result == reply.plan(planner.plan(wanted))
+      :tune(_) | :gain(_) | :status => last reply.status returned result
+      :spectrum => last reply.channels returned result
+      :feeds | :wait | :record(_, _) | :stop(_) => true
+    }
+  }
+
   match request {
     :feeds => reply.feeds()
     :plan(wanted) => reply.plan(planner.plan(wanted))
