@@ -45,6 +45,35 @@ Warming up takes 30 seconds unless you say otherwise. There's no sign-in, so lis
 
 A mixer makes the `sum` (input + oscillator) and the difference, which is `low_side` (input − oscillator) or `high_side` (oscillator − input, which flips the band). A mirror is any other sky that reaches your channels by the products that you didn't want.
 
+## The known interferers
+
+The power is at the feed, spread evenly over the band. A test holds the program to this table.
+
+| Interferer | MHz | dBm |
+|-|-|-|
+| `fm_radio` | 88–108 | −85 |
+| `airband` | 118–137 | −95 |
+| `orbcomm` | 137–138 | −82 |
+| `vhf_tv` | 174–238 | −100 |
+| `uhf_tv` | 582–590 | −100 |
+| `lte_downlink` | 791–821 | −98 |
+| `gsm_uplink` | 880–915 | −100 |
+| `gsm_downlink` | 925–960 | −82 |
+| `aircraft_dme` | 962–1213 | −92 |
+| `secondary_radar` | 1029–1031 | −95 |
+| `ads_b` | 1089–1091 | −82 |
+| `gps_l5` | 1166–1187 | −90 |
+| `gps_l2` | 1217–1238 | −91 |
+| `glonass_l2` | 1242–1249 | −94 |
+| `galileo_e6` | 1260–1300 | −91 |
+| `inmarsat` | 1525–1559 | −86 |
+| `gps_l1` | 1565–1586 | −88 |
+| `glonass_l1` | 1598–1606 | −92 |
+| `iridium` | 1616–1627 | −78 |
+| `wifi` | 2400–2484 | −100 |
+| `globalstar` | 2483–2500 | −88 |
+| `airport_radar` | 2700–2900 | −96 |
+
 ## Commands
 
 | Command | What it does |

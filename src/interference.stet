@@ -2,7 +2,8 @@
 import ./band { Band }
 import ./tuning { Tuning }
 
-// In order of frequency. `dbm` is the power at the feed, spread evenly over the band.
+// In order of frequency, as in README.md. `dbm` is the power at the feed, spread evenly over the
+// band.
 pub table Interferer | band: Band              | dbm: Int {
   fm_radio           | Band.in_mhz(88, 108)    | -85
   airband            | Band.in_mhz(118, 137)   | -95

@@ -3,6 +3,19 @@ import ./helpers { route_in_mhz }
 import ./mixer { Conversion }
 import ./slice { Slice }
 
+const readme: [u8] = embed "../README.md"
+
+test "the interferers are just those that README.md lists" {
+  (_, rest) = readme.utf8_lossy().cut_text("| Interferer | MHz | dBm |\n|-|-|-|\n")
+  (listed, _) = (rest else panic("README.md has no table of interferers")).cut_text("\n\n")
+  expect listed == Interferer.all.map(readme_row).join("\n")
+}
+
+fn readme_row(interferer: Interferer) -> Text {
+  Band { low, high } = interferer.band
+  "| `{interferer.name}` | {F64(low) / 1e6}–{F64(high) / 1e6} | −{-interferer.dbm} |"
+}
+
 test "a landing has just the channels whose sky the interferer shares, flipped or not" {
   route = route_in_mhz(
     :l,
