@@ -24,6 +24,11 @@ pub table Oscillator | range: Band            | step: Int | settling: Duration {
 }
 
 pub fn Oscillator.can_make(self, frequency: Int) -> Bool {
+  // Tuning's claims rely on this function, so it has one of its own.
+  claim result
+    == (frequency == frequency / @step * @step
+      and frequency == frequency.clamp(@range.low, @range.high))
+
   @range.low <= frequency <= @range.high and frequency % @step == 0
 }
 

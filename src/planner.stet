@@ -4,7 +4,7 @@ import ./hardware { Feed, Oscillator, first_filter, second_filter }
 import ./mixer { Conversion, Mixer }
 import ./route { Route }
 import ./slice { ChannelCount, Slice }
-import ./tuning { Tuning }
+import ./tuning { Tuning, is_clean }
 
 // Why no settings will do. `mirror` holds the one that the preferred settings would let through.
 pub type Untunable = no_feed | too_wide | mirror(Band)
@@ -21,6 +21,13 @@ pub fn plan(request: Request) -> Tuning {
   }
 
   claim if succeeds and request.route is some(route) { result.route == route }
+
+  // Clean settings that a client gives are never refused.
+  claim if request.route is some(route)
+      and Slice(request.center, request.width, request.channels) returns slice
+      and is_clean(slice, route) {
+    succeeds
+  }
 
   slice = Slice(request.center, request.width, request.channels)
   if request.route is some(route) { Tuning(slice, route) } else { choose(slice) }

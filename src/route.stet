@@ -37,6 +37,11 @@ pub fn Route.mirror(self, sampled: Band) -> Band? {
   // No mirror is overlooked.
   claim if result is none { @is_only_way_into(sampled) }
 
+  // None is made up. With an oscillator at 0, two products would be the same one.
+  claim if result is some(sky) and @first.oscillator > 0 and @second.oscillator > 0 {
+    not sky.is_empty() and @strays_into(sky.low, sampled) and @strays_into(sky.high, sampled)
+  }
+
   @mirror_by(:sum, sampled) else @mirror_by(:low_side, sampled) else @mirror_by(:high_side, sampled)
 }
 
@@ -47,8 +52,19 @@ fn Route.mirror_by(self, first: Conversion, sampled: Band) -> Band? {
 }
 
 fn Route.stray_source(self, first: Conversion, second: Conversion, sampled: Band) -> Band? {
+  claim if result is some(sky) and @first.oscillator > 0 and @second.oscillator > 0 {
+    not sky.is_empty() and @strays_into(sky.low, sampled) and @strays_into(sky.high, sampled)
+  }
+
   other = @via(first, second)
-  if other == self { none } else { other.source(sampled) }
+  if other == self { return none }
+  sky = try other.source(sampled)
+  prove if @first.oscillator > 0 and @second.oscillator > 0 {
+    @is_stray(other.signal_from(sky.low), sampled)
+      and @is_stray(other.signal_from(sky.high), sampled)
+  }
+
+  sky
 }
 
 // Whatever lands in `sampled` came from the sky frequency that this route says it did.
@@ -59,4 +75,21 @@ pub spec fn Route.is_only_way_into(self, sampled: Band) -> Bool {
       signal.sky == @sky_frequency(signal.sampled)
     }
   }
+}
+
+// A signal from `sky` gets into `sampled` by a product that this route doesn't mean.
+pub spec fn Route.strays_into(self, sky: Int, sampled: Band) -> Bool {
+  any signal: Signal { signal.sky == sky and @is_stray(signal, sampled) }
+}
+
+spec fn Route.is_stray(self, signal: Signal, sampled: Band) -> Bool {
+  arrives(signal, @feed, @first.oscillator, @second.oscillator)
+    and is_within(signal.sampled, sampled)
+    and (@first.input(signal.intermediate) != signal.sky
+      or @second.input(signal.sampled) != signal.intermediate)
+}
+
+spec fn Route.signal_from(self, sky: Int) -> Signal {
+  intermediate = @first.output(sky)
+  Signal { sky, intermediate, sampled: @second.output(intermediate) }
 }

@@ -14,7 +14,8 @@ pub data Slice { center: Hz, width: Hz, channels: ChannelCount }
 pub data Uneven { next_width: Int }
 
 pub fn Slice.new(center: Hz, width: Hz, channels: ChannelCount) -> Slice {
-  // A request is never rounded.
+  // A request is never rounded, and it's only refused if it would have to be.
+  claim succeeds == (width > 0 and width % (2 * channels) == 0)
   claim if succeeds {
     result.center == center and result.width == width and result.channels == channels
   }

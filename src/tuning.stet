@@ -23,6 +23,16 @@ spec fn passes_whole(route: Route, sky: Int) -> Bool {
     and is_within(route.second.output(intermediate), second_filter.pass)
 }
 
+// The oscillators can make the settings, all of the slice passes, and nothing else lands on it.
+pub spec fn is_clean(slice: Slice, route: Route) -> Bool {
+  band = slice.band()
+  Oscillator.lo1.can_make(route.first.oscillator)
+    and Oscillator.lo2.can_make(route.second.oscillator)
+    and passes_whole(route, band.low)
+    and passes_whole(route, band.high)
+    and every sky: Int { not route.strays_into(sky, route.sampled_band(band)) }
+}
+
 // Why a route is no good for a slice.
 pub type Flaw =
   | unreachable(Oscillator)
@@ -33,6 +43,9 @@ pub type Flaw =
 
 pub fn Tuning.new(slice: Slice, route: Route) -> Tuning {
   claim if succeeds { result.slice == slice and result.route == route }
+
+  // Settings are only refused if they have to be.
+  claim if is_clean(slice, route) { succeeds }
 
   if not Oscillator.lo1.can_make(route.first.oscillator) { fail Flaw.unreachable(:lo1) }
   if not Oscillator.lo2.can_make(route.second.oscillator) { fail Flaw.unreachable(:lo2) }
