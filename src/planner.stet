@@ -2,6 +2,7 @@
 import ./band { Band, Hz }
 import ./hardware { Feed, Oscillator, first_filter, second_filter }
 import ./mixer { Conversion, Mixer }
+import ./physics { Signal }
 import ./route { Route }
 import ./slice { ChannelCount, Slice }
 import ./tuning { Tuning, is_clean }
@@ -22,11 +23,13 @@ pub fn plan(request: Request) -> Tuning {
 
   claim if succeeds and request.route is some(route) { result.route == route }
 
-  // Clean settings that a client gives are never refused.
-  claim if request.route is some(route)
-      and Slice(request.center, request.width, request.channels) returns slice
-      and is_clean(slice, route) {
-    succeeds
+  // A slice is only refused if the settings given aren't clean, or else if none at all are.
+  claim if fails and Slice(request.center, request.width, request.channels) returns slice {
+    if request.route is some(route) {
+      not is_clean(slice, route)
+    } else {
+      every route: Route { not is_clean(slice, route) }
+    }
   }
 
   slice = Slice(request.center, request.width, request.channels)
@@ -35,18 +38,40 @@ pub fn plan(request: Request) -> Tuning {
 
 fn choose(slice: Slice) -> Tuning {
   claim if succeeds { result.slice == slice }
+  claim if fails {
+    every route: Route { not is_clean(slice, route) }
+  }
 
   feeds = Feed.all.filter(feed => feed.filter.pass.covers(slice.band()))
   if feeds.is_empty() { fail Untunable.no_feed }
 
   var reason = Untunable.too_wide
-  for first in first_mixers(slice) {
-    for feed in feeds {
+  firsts = first_mixers(slice)
+  for at, first in firsts {
+    invariant every tried in firsts[..at] {
+      every feed in feeds {
+        not is_clean(slice, Route { feed, first: tried, second: second_mixer(slice, tried) })
+      }
+    }
+
+    for next, feed in feeds {
+      invariant every tried in feeds[..next] {
+        not is_clean(slice, Route { feed: tried, first, second: second_mixer(slice, first) })
+      }
+
       return Tuning(slice, Route { feed, first, second: second_mixer(slice, first) }) catch flaw {
         if flaw is :mirror(mirror) and reason is :too_wide { reason = :mirror(mirror) }
         continue
       }
     }
+  }
+
+  prove every route: Route {
+    if is_clean(slice, route) { false }
+  } by {
+    second_mixer_will_do(slice, route)
+    prove fits_first_filter(slice, route.first)
+    prove firsts.has(route.first) and feeds.has(route.feed)
   }
 
   fail reason
@@ -55,12 +80,34 @@ fn choose(slice: Slice) -> Tuning {
 // Every setting that puts the slice inside the first filter, with the best centered first. The
 // others matter because moving off center can push a mirror out of the feed.
 fn first_mixers(slice: Slice) -> List<Mixer> {
+  claim every mixer: Mixer {
+    if fits_first_filter(slice, mixer) { result.has(mixer) }
+  }
+
   lo1 = Oscillator.lo1
   var mixers = List<Mixer>()
-  for conversion in Conversion.all {
+  for at, conversion in Conversion.all {
+    invariant every done in Conversion.all[..at] {
+      has_fitting(mixers, slice, done, lo1.range.high)
+    }
+
     for oscillator in lo1.range.low..=lo1.range.high by lo1.step {
+      invariant every done in Conversion.all[..at] {
+        has_fitting(mixers, slice, done, lo1.range.high)
+      }
+
+      invariant has_fitting(mixers, slice, conversion, oscillator - lo1.step)
+
       mixer = Mixer { oscillator, conversion }
       if first_filter.pass.covers(mixer.output_band(slice.band())) { mixers.push(mixer) }
+      prove oscillator % lo1.step == 0
+      prove every other: Int {
+        if lo1.can_make(other) and oscillator - lo1.step < other <= oscillator {
+          other == oscillator
+        }
+      }
+
+      prove has_fitting(mixers, slice, conversion, oscillator)
     }
   }
 
@@ -73,4 +120,35 @@ fn first_mixers(slice: Slice) -> List<Mixer> {
 fn second_mixer(slice: Slice, first: Mixer) -> Mixer {
   ideal = first.output(slice.center) - second_filter.pass.middle()
   Mixer { oscillator: Oscillator.lo2.nearest_step(ideal), conversion: :low_side }
+}
+
+// If any second mixer would do, then so does the one that's tried.
+proof fn second_mixer_will_do(slice: Slice, route: Route) {
+  require is_clean(slice, route)
+  claim is_clean(slice, Route { ..route, second: second_mixer(slice, route.first) })
+
+  tried = Route { ..route, second: second_mixer(slice, route.first) }
+  prove every signal: Signal {
+    if tried.is_stray(signal, tried.sampled_band(slice.band())) { false }
+  } by {
+    // It came through the first mixer's wrong product, so it would spoil any second mixer.
+    same = Signal { ..signal, sampled: route.second.output(signal.intermediate) }
+    prove route.is_stray(same, route.sampled_band(slice.band()))
+    prove route.strays_into(signal.sky, route.sampled_band(slice.band()))
+  }
+}
+
+spec fn fits_first_filter(slice: Slice, mixer: Mixer) -> Bool {
+  Oscillator.lo1.can_make(mixer.oscillator)
+    and first_filter.pass.covers(mixer.output_band(slice.band()))
+}
+
+spec fn has_fitting(mixers: [Mixer], slice: Slice, conversion: Conversion, highest: Int) -> Bool {
+  every mixer: Mixer {
+    if mixer.conversion == conversion
+        and mixer.oscillator <= highest
+        and fits_first_filter(slice, mixer) {
+      mixers.has(mixer)
+    }
+  }
 }

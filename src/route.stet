@@ -82,7 +82,7 @@ pub spec fn Route.strays_into(self, sky: Int, sampled: Band) -> Bool {
   any signal: Signal { signal.sky == sky and @is_stray(signal, sampled) }
 }
 
-spec fn Route.is_stray(self, signal: Signal, sampled: Band) -> Bool {
+pub spec fn Route.is_stray(self, signal: Signal, sampled: Band) -> Bool {
   arrives(signal, @feed, @first.oscillator, @second.oscillator)
     and is_within(signal.sampled, sampled)
     and (@first.input(signal.intermediate) != signal.sky
