@@ -70,8 +70,6 @@ fn choose(slice: Slice) -> Tuning {
     if is_clean(slice, route) { false }
   } by {
     second_mixer_will_do(slice, route)
-    prove fits_first_filter(slice, route.first)
-    prove firsts.has(route.first) and feeds.has(route.feed)
   }
 
   fail reason
@@ -87,10 +85,6 @@ fn first_mixers(slice: Slice) -> List<Mixer> {
   lo1 = Oscillator.lo1
   var mixers = List<Mixer>()
   for at, conversion in Conversion.all {
-    invariant every done in Conversion.all[..at] {
-      has_fitting(mixers, slice, done, lo1.range.high)
-    }
-
     for oscillator in lo1.range.low..=lo1.range.high by lo1.step {
       invariant every done in Conversion.all[..at] {
         has_fitting(mixers, slice, done, lo1.range.high)
@@ -101,13 +95,6 @@ fn first_mixers(slice: Slice) -> List<Mixer> {
       mixer = Mixer { oscillator, conversion }
       if first_filter.pass.covers(mixer.output_band(slice.band())) { mixers.push(mixer) }
       prove oscillator % lo1.step == 0
-      prove every other: Int {
-        if lo1.can_make(other) and oscillator - lo1.step < other <= oscillator {
-          other == oscillator
-        }
-      }
-
-      prove has_fitting(mixers, slice, conversion, oscillator)
     }
   }
 

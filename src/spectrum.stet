@@ -51,13 +51,6 @@ pub proof fn landings_match(tuning: Tuning, gains: Gains, interferer: Interferer
     bottom = tuning.sampled_band().low
     prove (landing.first_channel <= channel <= landing.last_channel)
       == (landing.sampled.low - bottom < below + width and below < landing.sampled.high - bottom)
-    prove if tuning.route.is_flipped() {
-      landing.sampled.low - bottom == band.high - landing.sky.high
-        and landing.sampled.high - bottom == band.high - landing.sky.low
-    } else {
-      landing.sampled.low - bottom == landing.sky.low - band.low
-        and landing.sampled.high - bottom == landing.sky.high - band.low
-    }
   }
 }
 
