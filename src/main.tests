@@ -211,6 +211,21 @@ test "a recording outlives its connection, and only its key stops it" with scena
   })
 }
 
+test "no reply to another client holds a recording's key, or any long part of it" with scenarios {
+  with_server(() => {
+    tune_and_wait("1420MHz 20MHz 8")
+    key = key_in(ask("a", "record 1 600"))
+    expect key.size == 32
+
+    lines = [
+      "feeds", "plan 1GHz 2 1", "tune 1GHz 2 1", "gain auto", "status", "wait", "spectrum",
+      "record 1 1", "record 2 1", "stop x",
+    ]
+    answers = lines.map(line => ask("b", line)).join("\n")
+    for at in 0..=24 { expect not answers.contains(key[at..at + 8]) }
+  })
+}
+
 test "a recording ends by itself, and its key can't stop the next" with scenarios {
   with_server(() => {
     tune_and_wait("1420MHz 20MHz 8")

@@ -197,3 +197,13 @@ pub fn Receiver.expire(edit self, now: MonotonicTime) {
 
   if @recording is some(recording) and now >= recording.ends_at { @recording = none }
 }
+
+pub spec fn Receiver.has_key(self, key: Str) -> Bool {
+  @recording is some(running) and running.key == key
+}
+
+pub spec fn Receiver.differs_only_by_key(self, other: Receiver) -> Bool {
+  @warm_at == other.warm_at
+    and @setup == other.setup
+    and @recording?.ends_at == other.recording?.ends_at
+}

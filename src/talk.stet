@@ -1,4 +1,6 @@
 // Handles one connection: it reads each line, runs its command, and sends the reply.
+part secrecy
+
 import codec
 import net
 import shared_state { SharedState }
@@ -126,6 +128,15 @@ fn set_gains(wanted: Gains?) -> Text {
 }
 
 fn record(setup: Int, seconds: RecordingSeconds) -> Text {
+  // The key is 16 fresh random bytes, and it's the one that the client is given.
+  claim before Receiver.record(_, _, _, given, _) {
+    last Random.bytes(16) returned bytes and given == codec.hex(bytes)
+  }
+
+  claim if succeeds {
+    any Receiver.record(_, _, _, given, _) returned _ { result == reply.recording(given) }
+  }
+
   key = codec.hex(Random.bytes(16))
   with_receiver((state, now) => state.record(setup, seconds, key, now))
   reply.recording(key)
