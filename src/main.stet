@@ -8,11 +8,12 @@ import ./receiver { Receiver }
 import ./reply
 import ./talk { Shared }
 
-// The receiver is told the clock's time wherever that could end a recording or a wait for a lock.
+// The receiver is told the clock's time wherever that could end a recording or a lock, or seem to.
 claim before Receiver.expire(_, now) inside talk.with_receiver { is_clock_time(now) }
 claim before Receiver.tune(_, _, now) inside talk.with_receiver { is_clock_time(now) }
 claim before Receiver.settled_setup(_, now) inside talk.with_receiver { is_clock_time(now) }
 claim before Receiver.record(_, _, _, _, now) inside talk.with_receiver { is_clock_time(now) }
+claim before reply.status(_, now) inside talk.with_receiver { is_clock_time(now) }
 
 spec fn is_clock_time(now: MonotonicTime) -> Bool { last Clock.monotonic returned now }
 

@@ -156,6 +156,16 @@ test "the warm-up takes as long as it's told to, from each start" with scenarios
   })
 }
 
+test "the warm-up takes 30 s by default" with scenarios {
+  launched = Clock.monotonic()
+  with_server(() => {
+    left = ask("a", "status").trim_prefix("ok state=warming ms_left=").to_int()
+      else panic("it isn't warming")
+    answered = Clock.monotonic() - 100ms
+    expect 30s - (answered - launched) <= left * 1ms <= 30s
+  })
+}
+
 test "a wait ends even if the receiver isn't ready" with scenarios {
   with_server(() => {
     expect ask("a", "wait") == "error not_now: state=untuned"
@@ -247,6 +257,7 @@ test "a recording needs a locked receiver, still set as its client left it" with
     expect ask("b", "record 2 10").starts_with("error not_now: state=locking")
     expect ask("b", "wait") == "ok setup=2"
     expect ask("a", "record 1 10") == "error setup_changed: the receiver now has setup=2"
+    expect ask("a", "record 7 10") == "error setup_changed: the receiver now has setup=2"
     for seconds in [0, 86_401] {
       expect ask("b", "record 2 {seconds}").starts_with("error usage")
     }

@@ -68,7 +68,12 @@ pub fn Receiver.new(warm_at: MonotonicTime) -> Receiver { Receiver { warm_at } }
 fn Setup.locked_at(self) -> MonotonicTime { max(@first.at, @second.at) }
 
 // When it will have finished warming up and locking, unless it's retuned.
-pub fn Receiver.settled_at(self) -> MonotonicTime { @setup?.locked_at() else @warm_at }
+pub fn Receiver.settled_at(self) -> MonotonicTime {
+  claim result
+    == if @setup is some(setup) { max(setup.first.at, setup.second.at) } else { @warm_at }
+
+  @setup?.locked_at() else @warm_at
+}
 
 pub fn Receiver.state(self, now: MonotonicTime) -> State {
   // It's only called ready or recording when it is.
@@ -79,6 +84,15 @@ pub fn Receiver.state(self, now: MonotonicTime) -> State {
       and now >= @warm_at
       and now >= setup.first.at
       and now >= setup.second.at)
+
+  // The time left is exact.
+  claim match result {
+    :warming(left) => left > 0s and now + left == @warm_at
+    :locking(left) => left > 0s and now >= @warm_at and now + left == @settled_at()
+    :recording(left) => @recording?.ends_at == now + left
+    :untuned => @setup is none and now >= @warm_at
+    :ready => true
+  }
 
   if @recording is some(recording) { return :recording(recording.ends_at - now) }
   if now < @warm_at { return :warming(@warm_at - now) }
@@ -103,6 +117,11 @@ pub fn Receiver.settled_setup(self, now: MonotonicTime) -> Setup {
 pub fn Receiver.tune(edit self, tuning: Tuning, now: MonotonicTime) {
   claim succeeds == (old @recording is none)
   claim if succeeds { @setup?.tuning == tuning }
+  claim if succeeds {
+    @setup?.gains == power.choose_gains(tuning.route)
+      and @setup?.number == ((old @setup)?.number else 0) + 1
+  }
+
   claim if succeeds and @setup is some(setup) {
     is_timed_right(setup.first, (old @setup)?.first, max(now, @warm_at))
       and is_timed_right(setup.second, (old @setup)?.second, max(now, @warm_at))
