@@ -8,6 +8,40 @@ test "a frequency reads exactly in every unit" (frequency: Hz) {
   }
 }
 
+test "a request reads exactly as it's written" (
+  center: Hz,
+  width: Hz,
+  channels: ChannelCount,
+  feed: Feed,
+  lo1: Hz,
+  mix1: Conversion,
+  lo2: Hz,
+  mix2: Conversion,
+) {
+  route = Route {
+    feed,
+    first: Mixer { oscillator: lo1, conversion: mix1 },
+    second: Mixer { oscillator: lo2, conversion: mix2 },
+  }
+
+  settings = " {feed.name} {lo1} {mix1.name} {lo2} {mix2.name}"
+  for is_given in [false, true] {
+    request = Request { center, width, channels, route: if is_given { route } else { none } }
+    words = "{center} {width} {channels}" + if is_given { settings } else { "" }
+    expect parse("plan {words}") == :plan(request)
+    expect parse("tune {words}") == :tune(request)
+  }
+}
+
+test "gains and recordings read exactly as they're written" (
+  gains: Gains,
+  setup: Size,
+  seconds: RecordingSeconds,
+) {
+  expect parse("gain {gains.first} {gains.second}") == :gain(gains)
+  expect parse("record {setup} {seconds}") == :record(setup, seconds)
+}
+
 test "refuses a frequency that isn't whole, in range and in a known unit" {
   word = each(
     "1420.4057517MHz",
@@ -31,6 +65,7 @@ test "a request with a bad count or half a route isn't guessed at" {
     "4 l",
     "4 x 1GHz low_side 356MHz low_side",
     "4 l 1GHz low 356MHz low",
+    "4 l 1GHz low_side 356MHz low_side extra",
   )
   expect parse("plan 1420MHz 20MHz {rest}") fails :usage(_)
 }

@@ -20,6 +20,11 @@ test "moves off center when both sides have a mirror" {
     == route_in_mhz(:s, (2110, :low_side), (376, :low_side))
 }
 
+test "takes the lower feed when two are as good" {
+  expect choose(slice_in_mhz(900, 20)).route
+    == route_in_mhz(:uhf, (500, :low_side), (336, :low_side))
+}
+
 test "says why a slice can't be tuned" {
   expect choose(slice_in_mhz(each(0, 400, 1730, 3500, 1_000_000), 20)) fails :no_feed
   expect choose(slice_in_mhz(1420, each(97, 200))) fails :too_wide
