@@ -1,5 +1,6 @@
 import ./band { mhz }
-import ./helpers { route_in_mhz }
+import ./hardware { Feed }
+import ./helpers { milliwatts_above, route_in_mhz }
 import ./planner { Request }
 
 const quiet: Route = route_in_mhz(:l, (1020, :low_side), (336, :low_side))
@@ -13,6 +14,35 @@ test "a quiet band gets nearly all of the first gain" {
 test "Iridium turns the gain down from outside the slice" {
   hydroxyl = route_in_mhz(:l, (2070, :high_side), (339, :low_side))
   expect choose_gains(hydroxyl).first == 2
+}
+
+test "the levels count every product that a swept tone gets through by" {
+  feed = each(Feed.all)
+  lo2 = each(250, 336, 400, 464, 550)
+  reach = feed.filter.reach
+  var compared = 0
+  for lo1 in 100..=4000 by 50 {
+    var past_first = 0.0, past_second = 0.0
+    for low in reach.low / mhz..reach.high / mhz {
+      sky = F64(low) + 0.5
+      for intermediate in [sky + F64(lo1), (sky - F64(lo1)).abs()] {
+        if not (330.0 < intermediate < 470.0) { continue }
+        past_first += milliwatts_above(low)
+        if 4.0 < (intermediate - F64(lo2)).abs() < 124.0 { past_second += milliwatts_above(low) }
+      }
+    }
+
+    // No tuning has such settings, since nothing gets through them.
+    if past_second == 0.0 { continue }
+
+    found =
+      levels(route_in_mhz(feed, (lo1, :low_side), (lo2, :low_side)), Gains { first: 3, second: 5 })
+    expect F64(found.first) == (10.0 * past_first.log10()).ceil() + 56.0
+    expect F64(found.second) == (10.0 * past_second.log10()).ceil() + 54.0
+    compared += 1
+  }
+
+  expect compared > 0
 }
 
 test "each stage may reach its limit, and no more" {
