@@ -18,6 +18,7 @@
 ## Other rules
 - The planner takes the clean setting that best centers the band in the first filter. On a tie it prefers an unflipped band, and then the lower feed. It doesn't steer around interference.
 - Near 2.6 GHz the S feed lets a mirror in on either side, so bands there are refused. The gap grows with the band's width.
+- Settings that bring the band itself into the channels twice, by two products, are refused as a mirror.
 - A band within 1 kHz of the full 96 MHz only fits if lo2 has a step close enough to center it.
 - A refused command changes nothing.
 - Every `tune` or `gain` that succeeds gets the next setup number, even if the settings are the same. The numbers start from 1 again after a restart.

@@ -94,16 +94,21 @@ A reply ends with a line that begins `ok` or `error CODE:`. The codes are `usage
 
 ## What's proved, and what's tested
 
-Proved, for ideal mixers and filters as src/physics.stet describes them:
-- The channels share the band out equally, flipped or not. A signal at a channel's sky frequency lands exactly on its center, and no other signal does.
-- A tuning is for exactly the center, width and channels that were asked for. All of the band passes every filter, and the oscillators can make their settings.
-- No tuning, chosen or given, lets a mirror into any channel.
-- The settings can't change during a recording, and only its key or its time ends one.
-- A recording starts exactly when the receiver is warm, locked, not already recording, and has the setup that was named.
-- A channel of the spectrum names the listed interferers that overlap it, and no others.
+Proved, for ideal mixers and filters as src/physics.stet describes them. The numbers are those of the rules in NOTES.md.
+1. **Frequencies.** The channels share the band out equally, flipped or not. A signal at a channel's sky frequency lands exactly on its center, and no other signal does. The spectrum prints that frequency for every channel, in order.
+2. **The band.** A tuning is for exactly the center, width and channels that were asked for. All of the band passes every filter, and the oscillators can make their settings. A request is only refused if its channels are uneven, if the settings that it gives won't do, or if it gives none and none would. A `tune` is also refused during a recording.
+3. **Mirrors.** No tuning, chosen or given, lets a mirror into any channel.
+4. **Recordings.** The settings can't change during one, and only its key or its time ends it. The key is 16 random bytes, and the receiver's status and refusals don't depend on it, short of a right guess.
+5. **Warm-up and locking.** A spectrum is only made when the receiver is warm and locked. A recording starts exactly when it's warm, locked, not already recording, and has the setup that was named. An oscillator that moves is unlocked for its lock time, and no series of tunings locks it sooner than going straight there would. No other command touches a lock.
+6. **Interference.** A channel of the spectrum names the listed interferers that overlap it, and no others. The `rfi` lines of `plan`, `tune`, `gain` and `status` give just the same channels.
+
+It's also proved that a refused command changes nothing, that a command's tuning, gains, duration and key reach the receiver as they were read, and that it judges locks and recordings by the clock's time.
+
+The proofs start from a command that has been read, and end at the text of its reply. They cover the calls that return, and don't rule out a panic. They take the hardware's figures and the list of interferers as given. The proof about the key (src/secrecy.stet) has its own list of what each command asks of the receiver, which a new command has to be added to, and it says nothing of timing.
 
 Only tested:
-- That a band or a setting is refused only when it has to be. Two independent models check this across the sky.
-- Reading commands, printing replies, giving the receiver the right time, and clients that act at once.
-- That a spectrum is refused until the receiver has locked, and how long locking takes.
-- Power levels, the choice of gains, overloads, and the `rfi` lines of a plan.
+- That the hardware's figures and the interferers are those on this page, and how long the warm-up is.
+- Reading commands, sending replies, and clients that act at once.
+- The `band`, `stage`, `output` and `gain` lines, the reason that a refusal gives, and how long `wait` waits.
+- Which of the settings that would do is chosen.
+- Power levels, the choice of gains, and which gains overload a stage. A slow model checks the levels.
