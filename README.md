@@ -102,7 +102,7 @@ Proved, for ideal mixers and filters as src/physics.stet describes them. The num
 5. **Warm-up and locking.** A spectrum is only made when the receiver is warm and locked. A recording starts exactly when it's warm, locked, not already recording, and has the setup that was named. An oscillator that moves is unlocked for its lock time, and no series of tunings locks it sooner than going straight there would. No other command touches a lock.
 6. **Interference.** A channel of the spectrum names the listed interferers that overlap it, and no others. The `rfi` lines of `plan`, `tune`, `gain` and `status` give just the same channels.
 
-It's also proved that a refused command changes nothing, that a command's tuning, gains, duration and key reach the receiver as they were read, and that it judges locks and recordings by the clock's time.
+It's also proved that a refused command changes nothing, that a command's tuning, gains, duration and key reach the receiver as they were read, and that locks and recordings are judged by the clock's time.
 
 The proofs start from a command that has been read, and end at the text of its reply. They cover the calls that return, and don't rule out a panic. They take the hardware's figures and the list of interferers as given. The proof about the key (src/secrecy.stet) has its own list of what each command asks of the receiver, which a new command has to be added to, and it says nothing of timing.
 

@@ -14,7 +14,7 @@ pub type Lock {
   // However often it's retuned on the way, it's never locked sooner than if it had gone straight
   // from where it was last locked.
   claim @at >= earliest_lock(@oscillator, @origin.frequency, @origin.at, @frequency)
-  // These two say that each leg of the way keeps to the slew rate, which the first follows from.
+  // That follows from these two, which say that each leg of the way keeps to the slew rate.
   claim @origin.at <= @since
     and (@from - @origin.frequency).abs() <= (@since - @origin.at).ms() * mhz
   claim @at >= earliest_lock(@oscillator, @from, @since, @frequency)

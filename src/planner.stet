@@ -38,6 +38,8 @@ pub fn plan(request: Request) -> Tuning {
 
 fn choose(slice: Slice) -> Tuning {
   claim if succeeds { result.slice == slice }
+
+  // It only gives up if no settings would do, including those that it doesn't try.
   claim if fails {
     every route: Route { not is_clean(slice, route) }
   }
