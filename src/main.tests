@@ -264,6 +264,25 @@ test "a recording needs a locked receiver, still set as its client left it" with
   })
 }
 
+fn setup_in(answer: Str) -> Text {
+  last_line(answer).words().filter_map(word => word.strip_prefix("setup=")).first()
+    else panic("it names no setup")
+}
+
+fn restart() { scenarios.start(["--listen", "127.0.0.1:8090"]) }
+
+test "a setup's number from before a restart doesn't record someone else's band" with scenarios {
+  with_server(() => {
+    mine = setup_in(ask("a", "tune 1420MHz 20MHz 8"))
+    close("a")
+    restart()
+    theirs = setup_in(ask("b", "tune 900MHz 20MHz 8"))
+    expect ask("b", "wait") == "ok setup={theirs}"
+    expect ask("a", "record {mine} 600")
+      == "error setup_changed: the receiver now has setup={theirs}"
+  })
+}
+
 test "when two recordings and a tuning race, just one wins" with scenarios {
   with_server(() => {
     tune_and_wait("1420MHz 20MHz 8")
