@@ -283,6 +283,33 @@ test "a setup's number from before a restart doesn't record someone else's band"
   })
 }
 
+type Upset = retune | regain | restart
+
+test "only the number of the setup in force starts a recording" (upsets: [Upset; 6])
+    with scenarios {
+  with_server(() => {
+    var numbers: List<Text> = [setup_in(ask("a", "tune 1420MHz 20MHz 8"))]
+    for at, upset in upsets {
+      if upset is :restart {
+        close("a")
+        restart()
+      }
+
+      line = if upset is :regain { "gain {at} 0" } else { "tune 90{at}MHz 20MHz 8" }
+      numbers.push(setup_in(ask("a", line)))
+    }
+
+    current = numbers.pop() else panic("there was a first setup")
+    expect ask("a", "wait") == "ok setup={current}"
+    for number in numbers {
+      expect ask("a", "record {number} 1")
+        == "error setup_changed: the receiver now has setup={current}"
+    }
+
+    _ = key_in(ask("a", "record {current} 1"))
+  })
+}
+
 test "when two recordings and a tuning race, just one wins" with scenarios {
   with_server(() => {
     tune_and_wait("1420MHz 20MHz 8")
