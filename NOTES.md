@@ -21,7 +21,7 @@
 - Settings that bring the band itself into the channels twice, by two products, are refused as a mirror.
 - A band within 1 kHz of the full 96 MHz only fits if lo2 has a step close enough to center it.
 - A refused command changes nothing.
-- Every `tune` or `gain` that succeeds gets the next setup number, even if the settings are the same. The numbers start from 1 again after a restart.
+- Every `tune` or `gain` that succeeds gets the next setup number, even if the settings are the same. At each start the numbers begin from a random point below a billion, so one from before a restart has about one chance in a billion of naming the setup in force.
 - `tune` chooses the gains afresh, and aims for 12 dB of headroom. Gains are refused if they'd give the second mixer over −10 dBm, or the sampler over 0 dBm.
 - A cold receiver takes a tuning, and starts to lock once it's warm. An oscillator that moves takes 1 ms for each megahertz, plus 500 ms for lo1 or 200 ms for lo2. It starts from the bottom of its range.
 - An oscillator that's retuned as it slews is timed from its last setting or from where it has got to, whichever is farther. Retuning never brings a lock forward.

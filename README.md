@@ -15,9 +15,9 @@ Warming up takes 30 seconds unless you say otherwise. There's no sign-in, so lis
     gain db1=2 db2=17 if1_dbm=-22 if2_dbm=-12
     rfi glonass_l1 sky=1598000000..1606000000 if2=70231000..78231000 channels=5..7
     rfi iridium sky=1616000000..1627000000 if2=49231000..60231000 channels=0..3
-    ok setup=1 state=locking ms_left=2410
+    ok setup=603418227 state=locking ms_left=2410
     > wait
-    ok setup=1
+    ok setup=603418227
     > spectrum
     channel 0 sky=1626231000 dbm=-19.0 rfi=iridium
     channel 1 sky=1622231000 dbm=-17.4 rfi=iridium
@@ -27,7 +27,7 @@ Warming up takes 30 seconds unless you say otherwise. There's no sign-in, so lis
     channel 5 sky=1606231000 dbm=-33.5 rfi=glonass_l1
     channel 6 sky=1602231000 dbm=-30.0 rfi=glonass_l1
     channel 7 sky=1598231000 dbm=-32.5 rfi=glonass_l1
-    ok setup=1
+    ok setup=603418227
     > tune 900MHz 20MHz 8 l 1300MHz high_side 336MHz low_side
     error mirror: the sky at 1690000000..1710000000 would land in the channels too
 

@@ -33,7 +33,12 @@ data Options is cli.Cli {
 // The exit code is 2 for a bad option, and 1 for any other failure.
 fn main() {
   Options { listen: address, warm_up } = cli.read<Options>("tuner")
-  with Shared = shared_state.new(Receiver(warm_at: Clock.monotonic() + warm_up)) {
+
+  // Setups are numbered from a random point, or a client's number from before a restart would soon
+  // name someone else's settings.
+  receiver =
+    Receiver(warm_at: Clock.monotonic() + warm_up, base_number: Random.below(1_000_000_000))
+  with Shared = shared_state.new(receiver) {
     has_listened = listener.serve(
       address.host,
       address.port,

@@ -3,7 +3,9 @@
 import tasks
 import server/scenarios { checkpoint, close, send_sigterm, wait, write_bytes }
 
+// Until it's restarted, the server numbers its setups from 1.
 fn with_server(scenario: fn()) {
+  Random.below.answer_next(0)
   scenarios.run(main, settings: ["--listen", "127.0.0.1:8090"], scenario)
 }
 

@@ -19,6 +19,7 @@ pub data Recording { key: Text, ends_at: MonotonicTime }
 
 pub type Receiver {
   pub readonly warm_at: MonotonicTime,
+  base_number: Int,  // The first setup gets the number after this.
   pub readonly setup: Setup? = none,
   recording: Recording? = none,
 }
@@ -32,9 +33,11 @@ pub type Receiver {
     if (old @recording) is not none { @recording == old @recording }
   }
 
-  // A setup's number is never used again for other settings.
+  // It never uses a setup's number again for other settings.
   claim every method {
-    if @setup != old @setup { (@setup?.number else 0) == ((old @setup)?.number else 0) + 1 }
+    if @setup != old @setup {
+      @setup?.number == ((old @setup)?.number else @base_number) + 1
+    }
   }
 
   // Only a tuning touches the locks, and nothing moves the end of the warm-up.
@@ -42,7 +45,9 @@ pub type Receiver {
     @setup?.first == (old @setup)?.first and @setup?.second == (old @setup)?.second
   }
 
-  claim every method { @warm_at == old @warm_at }
+  claim every method {
+    @warm_at == old @warm_at and @base_number == old @base_number
+  }
 
   // A refused command changes nothing.
   claim every method {
@@ -63,7 +68,9 @@ pub type State = warming(Duration) | untuned | locking(Duration) | ready | recor
 
 pub type Refusal = not_now(State) | setup_changed(current: Int) | wrong_key | overload(Overload)
 
-pub fn Receiver.new(warm_at: MonotonicTime) -> Receiver { Receiver { warm_at } }
+pub fn Receiver.new(warm_at: MonotonicTime, base_number: Int) -> Receiver {
+  Receiver { warm_at, base_number }
+}
 
 fn Setup.locked_at(self) -> MonotonicTime { max(@first.at, @second.at) }
 
@@ -119,7 +126,7 @@ pub fn Receiver.tune(edit self, tuning: Tuning, now: MonotonicTime) {
   claim if succeeds { @setup?.tuning == tuning }
   claim if succeeds {
     @setup?.gains == power.choose_gains(tuning.route)
-      and @setup?.number == ((old @setup)?.number else 0) + 1
+      and @setup?.number == ((old @setup)?.number else @base_number) + 1
   }
 
   claim if succeeds and @setup is some(setup) {
@@ -130,7 +137,7 @@ pub fn Receiver.tune(edit self, tuning: Tuning, now: MonotonicTime) {
   if @recording is not none { fail Refusal.not_now(@state(now)) }
   start = max(now, @warm_at)
   @setup = Setup {
-    number: (@setup?.number else 0) + 1,
+    number: (@setup?.number else @base_number) + 1,
     tuning,
     gains: power.choose_gains(tuning.route),
     first: relock(:lo1, @setup?.first, tuning.route.first.oscillator, start),
@@ -223,6 +230,7 @@ pub spec fn Receiver.has_key(self, key: Str) -> Bool {
 
 pub spec fn Receiver.differs_only_by_key(self, other: Receiver) -> Bool {
   @warm_at == other.warm_at
+    and @base_number == other.base_number
     and @setup == other.setup
     and @recording?.ends_at == other.recording?.ends_at
 }

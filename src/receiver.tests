@@ -6,7 +6,7 @@ fn hydrogen(lo1: Int = 1020, lo2: Int = 336) -> Tuning {
 
 test "locking starts when the warm-up ends" {
   start = Clock.monotonic()
-  var receiver = Receiver(start + 30s)
+  var receiver = Receiver(start + 30s, base_number: 0)
   expect receiver.state(start + 30s) == :untuned
 
   receiver.tune(hydrogen(), start)
@@ -18,7 +18,7 @@ test "locking starts when the warm-up ends" {
 
 test "only an oscillator that moves has to lock again" {
   start = Clock.monotonic()
-  var receiver = Receiver(start)
+  var receiver = Receiver(start, base_number: 0)
   receiver.tune(hydrogen(), start)
 
   receiver.tune(hydrogen(), start + 10s)
@@ -31,7 +31,7 @@ test "only an oscillator that moves has to lock again" {
 
 test "retuning doesn't hurry a lock" {
   start = Clock.monotonic()
-  var receiver = Receiver(start)
+  var receiver = Receiver(start, base_number: 0)
   receiver.tune(hydrogen(), start)
   (lo1, left) = each((1010, 1420ms), (1020, 1420ms), (1030, 1430ms))
   receiver.tune(hydrogen(lo1), start)
@@ -40,14 +40,14 @@ test "retuning doesn't hurry a lock" {
 
 test "retuning in hops is no faster than going straight there" {
   start = Clock.monotonic()
-  var receiver = Receiver(start + each(0s, 30s))
+  var receiver = Receiver(start + each(0s, 30s), base_number: 0)
   for lo1 in [990, 1020, 1050] { receiver.tune(hydrogen(lo1, 1420 - 64 - lo1), start) }
   expect receiver.settled_at() == receiver.warm_at + 950ms + 500ms
 }
 
 test "an oscillator that's retuned as it slews goes on from where it has got to" {
   start = Clock.monotonic()
-  var receiver = Receiver(start)
+  var receiver = Receiver(start, base_number: 0)
   low = hydrogen()
   high = Tuning(slice_in_mhz(3400, 20), route_in_mhz(:s, (3800, :high_side), (336, :low_side)))
   middle = Tuning(slice_in_mhz(2400, 20), route_in_mhz(:s, (2000, :low_side), (336, :low_side)))
@@ -70,7 +70,7 @@ test "an oscillator that's retuned as it slews goes on from where it has got to"
 
 test "a recording holds the tuning until its last microsecond" {
   start = Clock.monotonic()
-  var receiver = Receiver(start)
+  var receiver = Receiver(start, base_number: 0)
   receiver.tune(hydrogen(), start)
   receiver.record(1, max_recording_seconds, "key", start + 10s)
 

@@ -22,8 +22,8 @@ fn ask(port: net.Port, command: Str) -> List<Text> {
 // A hundred clients at once read the widest band in the most channels, flipped, during a recording.
 fn read_largest_spectrum(port: net.Port) {
   _ = ask(port, "tune 1640MHz 95.993856MHz 4096")
-  _ = ask(port, "wait")
-  _ = ask(port, "record 1 86400")
+  setup = ask(port, "wait")[0].trim_prefix("ok setup=")
+  _ = ask(port, "record {setup} 86400")
   _ = tasks.map_index(100, _ => {
     lines = ask(port, "spectrum")
     if lines.size != 4097 { panic("the spectrum has the wrong number of channels") }
