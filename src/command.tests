@@ -8,6 +8,8 @@ test "a frequency reads exactly in every unit" (frequency: Hz) {
   }
 }
 
+expect parse_frequency("1420000000.0Hz") == 1_420_000_000
+
 test "a request reads exactly as it's written" (
   center: Hz,
   width: Hz,
