@@ -1,10 +1,16 @@
 test "a frequency reads exactly in every unit" (frequency: Hz) {
   expect parse_frequency("{frequency}") == frequency
   expect parse_frequency("{frequency}Hz") == frequency
-  for (unit, places) in [("kHz", 3), ("MHz", 6), ("GHz", 9)] {
-    scale = Int(10).pow(places)
-    expect parse_frequency("{frequency / scale}.{(frequency % scale).zero_pad(places)}{unit}")
-      == frequency
+  for (unit, places) in [("", 0), ("Hz", 0), ("kHz", 3), ("MHz", 6), ("GHz", 9)] {
+    digits = frequency.zero_pad(places + 1)
+    point = digits.size - places
+    number = "{digits[..point]}.{digits[point..]}"
+    for spelling in [number, "{number}0", "+{number}000", "{frequency}e-{places}"] {
+      expect parse_frequency("{spelling}{unit}") == frequency
+    }
+
+    // A tenth of a hertz more is never rounded away.
+    expect parse_frequency("{number}1{unit}") is none
   }
 }
 
