@@ -93,10 +93,11 @@ fn parse_gain(word: Str) -> Gain? { Gain.of(try word.parse_digits(10)) }
 type Gigahertz = Decimal(9)
 type Megahertz = Decimal(6)
 type Kilohertz = Decimal(3)
+type Hertz = Decimal(0)
 
 fn parse_frequency(word: Str) -> Hz? {
   if word.strip_suffix("GHz") is some(number) { return Hz.of(try Gigahertz.read(number)?.units) }
   if word.strip_suffix("MHz") is some(number) { return Hz.of(try Megahertz.read(number)?.units) }
   if word.strip_suffix("kHz") is some(number) { return Hz.of(try Kilohertz.read(number)?.units) }
-  Hz.of(try word.trim_suffix("Hz").parse_digits(10))
+  Hz.of(try Hertz.read(word.trim_suffix("Hz"))?.units)
 }
