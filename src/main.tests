@@ -132,6 +132,20 @@ test "says why a request is refused" with scenarios {
   })
 }
 
+// The widths that the refusal of an uneven request suggests, or else the width that was asked for.
+fn widths_to_try(center: Int, width: Int, channels: Int) -> List<Int> {
+  answer = outcome("a", "plan {center} {width} {channels}")
+  advice = answer.strip_prefix("error uneven:") else return [width]
+  advice.words().filter_map(word => word.to_int())
+}
+
+test "the widest band in the most channels is told a width that works" with scenarios {
+  with_server(() => {
+    expect widths_to_try(1_420_000_000, 96_000_000, 4096)
+      .any(width => outcome("a", "plan 1420MHz {width} 4096") == "ok")
+  })
+}
+
 test "a tuning warms up and locks, and every client sees it" with scenarios {
   with_server(() => {
     settings = ask("a", "plan 1660MHz 20MHz 8").trim_suffix("ok")
