@@ -2,6 +2,9 @@
 // race can be repeated.
 import tasks
 import server/scenarios { checkpoint, close, send_sigterm, wait, write_bytes }
+import ./band { Hz, mhz }
+import ./planner { Request }
+import ./slice { ChannelCount }
 
 // Until it's restarted, the server numbers its setups from 1.
 fn with_server(scenario: fn()) {
@@ -144,6 +147,26 @@ test "the widest band in the most channels is told a width that works" with scen
     expect widths_to_try(1_420_000_000, 96_000_000, 4096)
       .any(width => outcome("a", "plan 1420MHz {width} 4096") == "ok")
   })
+}
+
+type SkyMegahertz = Int where 50 <= it <= 3500
+
+// The widest band at a center is up against a feed's edge, a filter's or a mirror.
+test "a band that can be tuned is told a width that works, in any number of channels" (
+  megahertz: SkyMegahertz,
+  channels: ChannelCount,
+) with scenarios {
+  center = megahertz * mhz
+  widths = List.filled_by(96, at => (at + 1) * mhz)
+  widest = widths.last_where(width => can_tune(center, width, 1)) else return
+  with_server(() => {
+    expect widths_to_try(center, widest, channels).any(width => can_tune(center, width, channels))
+  })
+}
+
+fn can_tune(center: Hz, width: Hz, channels: ChannelCount) -> Bool {
+  _ = planner.plan(Request { center, width, channels, route: none }) catch _ { return false }
+  true
 }
 
 test "a tuning warms up and locks, and every client sees it" with scenarios {
