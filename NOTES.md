@@ -20,6 +20,7 @@
 - Near 2.6 GHz the S feed lets a mirror in on either side, so bands there are refused. The gap grows with the band's width.
 - Settings that bring the band itself into the channels twice, by two products, are refused as a mirror.
 - A band within 1 kHz of the full 96 MHz only fits if lo2 has a step close enough to center it.
+- An `uneven` refusal suggests the nearest even widths on both sides, since the wider may not fit.
 - A refused command changes nothing.
 - Every `tune` or `gain` that succeeds gets the next setup number, even if the settings are the same. At each start the numbers begin from a random point below a billion, so one from before a restart has about one chance in a billion of naming the setup in force.
 - `tune` chooses the gains afresh, and aims for 12 dB of headroom. Gains are refused if they'd give the second mixer over −10 dBm, or the sampler over 0 dBm.

@@ -96,8 +96,9 @@ test "every reply names the same channels when the first mixer adds" with scenar
 const refused_requests: List<(Text, Text)> = [
   (
     "1420MHz 1MHz 3",
-    "uneven: a channel must be an even number of hertz wide, so try a width of 1000002",
+    "uneven: a channel must be an even number of hertz wide, so try a width of 999996 or 1000002",
   ),
+  ("1420MHz 5 3", "uneven: a channel must be an even number of hertz wide, so try a width of 6"),
   ("0 1000GHz 1", "no_feed: no feed covers all of that band"),
   ("1420MHz 100MHz 1", "too_wide: no setting fits that band into 16000000..112000000"),
   ("2620MHz 20MHz 1", "mirror: the sky at 1810000000..1830000000 would land in the channels too"),

@@ -22,10 +22,9 @@ pub fn bad_line(problem: BadLine) -> Text {
 }
 
 pub fn uneven(problem: Uneven) -> Text {
-  error(
-    "uneven",
-    "a channel must be an even number of hertz wide, so try a width of {problem.next_width}",
-  )
+  Uneven { narrower, wider } = problem
+  widths = if narrower is some(width) { "{width} or {wider}" } else { "{wider}" }
+  error("uneven", "a channel must be an even number of hertz wide, so try a width of {widths}")
 }
 
 pub fn untunable(reason: Untunable) -> Text {

@@ -9,9 +9,9 @@ pub type ChannelCount = Int where 1 <= it <= max_channels
 pub data Slice { center: Hz, width: Hz, channels: ChannelCount }
   where width > 0 and width % (2 * channels) == 0
 
-// The channels wouldn't fall on whole hertz. `next_width` is the next wider one at which they
-// would.
-pub data Uneven { next_width: Int }
+// The channels wouldn't fall on whole hertz, but would at the nearest width on either side. The
+// wider one holds all of the band, but may not fit where the band does.
+pub data Uneven { narrower: Int?, wider: Int }
 
 pub fn Slice.new(center: Hz, width: Hz, channels: ChannelCount) -> Slice {
   // A request is never rounded, and it's only refused if it would have to be.
@@ -21,7 +21,8 @@ pub fn Slice.new(center: Hz, width: Hz, channels: ChannelCount) -> Slice {
   }
 
   if width == 0 or width % (2 * channels) != 0 {
-    fail Uneven { next_width: (width + 1).round_up(2 * channels) }
+    below = width - width % (2 * channels)
+    fail Uneven { narrower: if below > 0 { below } else { none }, wider: below + 2 * channels }
   }
 
   Slice { center, width, channels }
@@ -40,5 +41,6 @@ pub fn Slice.channel_width(self) -> Int {
 }
 
 expect Slice(1000, 12, 3).band() == Band { low: 994, high: 1006 }
-expect Slice(1000, 9, 3) fails Uneven { next_width: 12 }
-expect Slice(1000, 0, 3) fails Uneven { next_width: 6 }
+expect Slice(1000, 9, 3) fails Uneven { narrower: 6, wider: 12 }
+expect Slice(1000, 5, 3) fails Uneven { narrower: none, wider: 6 }
+expect Slice(1000, 0, 3) fails Uneven { narrower: none, wider: 6 }
