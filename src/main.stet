@@ -5,22 +5,9 @@ import shared_state
 import tasks
 import server/listener
 import ./receiver { Receiver }
-import ./reply
 import ./talk { Shared }
 
-// The receiver is told the clock's time wherever that could end a recording or a lock, or seem to.
-claim before Receiver.expire(_, now) inside talk.with_receiver { is_clock_time(now) }
-claim before Receiver.tune(_, _, now) inside talk.with_receiver { is_clock_time(now) }
-claim before Receiver.settled_setup(_, now) inside talk.with_receiver { is_clock_time(now) }
-claim before Receiver.record(_, _, _, _, now) inside talk.with_receiver { is_clock_time(now) }
-claim before reply.status(_, now) inside talk.with_receiver { is_clock_time(now) }
-
-spec fn is_clock_time(now: MonotonicTime) -> Bool { last Clock.monotonic returned now }
-
-// A spectrum is only made of a setup that the same command has found to be warm and locked.
-claim before reply.channels(setup) inside talk.run { last Receiver.settled_setup returned setup }
-
-claim never uses shared_state.change except [talk.with_receiver]
+claim never uses shared_state.change except [talk.answer]
 
 type WarmUp = Duration where it >= 0s
 

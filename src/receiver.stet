@@ -35,9 +35,7 @@ pub type Receiver {
 
   // It never uses a setup's number again for other settings.
   claim every method {
-    if @setup != old @setup {
-      @setup?.number == ((old @setup)?.number else @base_number) + 1
-    }
+    if @setup != old @setup { @setup?.number == (old self).next_number() }
   }
 
   // Only a tuning touches the locks, and nothing moves the end of the warm-up.
@@ -125,8 +123,7 @@ pub fn Receiver.tune(edit self, tuning: Tuning, now: MonotonicTime) {
   claim succeeds == (old @recording is none)
   claim if succeeds { @setup?.tuning == tuning }
   claim if succeeds {
-    @setup?.gains == power.choose_gains(tuning.route)
-      and @setup?.number == ((old @setup)?.number else @base_number) + 1
+    @setup?.gains == power.choose_gains(tuning.route) and @setup?.number == (old self).next_number()
   }
 
   claim if succeeds and @setup is some(setup) {
@@ -147,7 +144,7 @@ pub fn Receiver.tune(edit self, tuning: Tuning, now: MonotonicTime) {
 
 // An oscillator that moves is unlocked for its lock time, and no longer if it was at rest. One that
 // doesn't move keeps its lock, and no lock is ever brought forward.
-spec fn is_timed_right(lock: Lock, previous: Lock?, start: MonotonicTime) -> Bool {
+pub spec fn is_timed_right(lock: Lock, previous: Lock?, start: MonotonicTime) -> Bool {
   from = previous?.frequency else lock.oscillator.range.low
   due = earliest_lock(lock.oscillator, from, start, lock.frequency)
   was = previous else return lock.at == due
@@ -223,6 +220,13 @@ pub fn Receiver.expire(edit self, now: MonotonicTime) {
 
   if @recording is some(recording) and now >= recording.ends_at { @recording = none }
 }
+
+// The recording that's under way, whether or not one whose time is up has been cleared away.
+pub spec fn Receiver.recording_at(self, now: MonotonicTime) -> Recording? {
+  if @recording is some(running) and now < running.ends_at { running } else { none }
+}
+
+pub spec fn Receiver.next_number(self) -> Int { (@setup?.number else @base_number) + 1 }
 
 pub spec fn Receiver.has_key(self, key: Str) -> Bool {
   @recording is some(running) and running.key == key

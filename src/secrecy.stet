@@ -1,5 +1,5 @@
 // Proves that a recording's key doesn't show in what other clients are told. Nothing calls this.
-part of talk
+part of control
 
 // Two receivers that differ only in their recordings' keys give the same replies.
 pub fn keeps_key_secret(

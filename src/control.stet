@@ -1,0 +1,103 @@
+// Carries out one command on the receiver, at one instant. The claims compare the receiver before
+// and after, so they hold whatever a command calls.
+part secrecy
+
+import ./command { Command }
+import ./planner
+import ./power
+import ./reply
+import ./receiver { Receiver, Refusal, is_timed_right }
+import ./tuning { Tuning }
+
+// `new_key` is the recording's key, if the command starts one.
+pub fn run(edit receiver: Receiver, request: Command, new_key: Str, now: MonotonicTime) -> Text {
+  spec before = old receiver
+  spec running = before.recording_at(now)
+
+  // Nothing is retuned during a recording.
+  claim if running is not none { receiver.setup == before.setup }
+
+  // Only a `tune` or a `gain` that succeeds changes the settings, and it takes the next number.
+  claim if succeeds and request is :tune(_) | :gain(_) {
+    receiver.setup?.number == before.next_number()
+  } else {
+    receiver.setup == before.setup
+  }
+
+  claim receiver.warm_at == before.warm_at
+
+  // Only a `record` or a `stop` that succeeds starts a recording, or ends one before its time.
+  claim if fails or request is not (:record(_, _) | :stop(_)) {
+    receiver.recording_at(now) == running
+  }
+
+  // When each command is refused. A recording whose time is up stands in nobody's way.
+  claim succeeds == match request {
+    :feeds | :status => true
+    :plan(wanted) => planner.plan(wanted) succeeds
+    :tune(wanted) => running is none and planner.plan(wanted) succeeds
+    :gain(wanted) => running is none
+      and before.setup is some(setup)
+      and power.overload(setup.tuning.route, wanted else power.choose_gains(setup.tuning.route))
+        is none
+    :wait | :spectrum => before.settled_setup(now) succeeds
+    :record(number, _) =>
+      running is none and before.settled_setup(now) returns setup and setup.number == number
+    :stop(key) => running?.key == key
+  }
+
+  // What each command does, and its reply.
+  claim if succeeds {
+    match request {
+      :feeds => true
+      :plan(wanted) => result == reply.plan(planner.plan(wanted))
+      :tune(wanted) => receiver.setup is some(setup)
+        and setup.tuning == planner.plan(wanted)
+        and setup.gains == power.choose_gains(setup.tuning.route)
+        and is_timed_right(setup.first, before.setup?.first, max(now, before.warm_at))
+        and is_timed_right(setup.second, before.setup?.second, max(now, before.warm_at))
+        and result == reply.status(receiver, now)
+      :gain(wanted) => receiver.setup is some(setup)
+        and before.setup is some(was)
+        and setup.gains == (wanted else power.choose_gains(was.tuning.route))
+        and setup.tuning == was.tuning
+        and setup.first == was.first
+        and setup.second == was.second
+        and result == reply.status(receiver, now)
+      :status => result == reply.status(receiver, now)
+      :wait => receiver.setup is some(setup) and result == reply.settled(setup)
+      :spectrum => receiver.setup is some(setup) and result == reply.channels(setup)
+      :record(_, seconds) => receiver.has_key(new_key)
+        and every time: MonotonicTime {
+          (receiver.recording_at(time) is not none) == (time < now + seconds * 1s)
+        }
+        and result == reply.recording(new_key)
+      :stop(_) => receiver.recording_at(now) is none
+    }
+  }
+
+  receiver.expire(now)
+  match request {
+    :feeds => reply.feeds()
+    :plan(wanted) => reply.plan(planner.plan(wanted))
+    :tune(wanted) => {
+      receiver.tune(planner.plan(wanted), now)
+      reply.status(receiver, now)
+    }
+    :gain(wanted) => {
+      receiver.set_gains(wanted, now)
+      reply.status(receiver, now)
+    }
+    :status => reply.status(receiver, now)
+    :wait => reply.settled(receiver.settled_setup(now))
+    :spectrum => reply.channels(receiver.settled_setup(now))
+    :record(setup, seconds) => {
+      receiver.record(setup, seconds, new_key, now)
+      reply.recording(new_key)
+    }
+    :stop(key) => {
+      receiver.stop(key, now)
+      reply.done
+    }
+  }
+}
