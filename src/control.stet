@@ -3,11 +3,12 @@
 part secrecy
 
 import ./command { Command }
-import ./planner
+import ./planner { Untunable }
 import ./power
 import ./reply
+import ./slice { Uneven }
+import ./tuning { Flaw }
 import ./receiver { Receiver, Refusal, is_timed_right }
-import ./tuning { Tuning }
 
 // `new_key` is the recording's key, if the command starts one.
 pub fn run(edit receiver: Receiver, request: Command, new_key: Str, now: MonotonicTime) -> Text {

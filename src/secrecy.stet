@@ -1,42 +1,38 @@
 // Proves that a recording's key doesn't show in what other clients are told. Nothing calls this.
 part of control
 
-// Two receivers that differ only in their recordings' keys give the same replies.
+// Two receivers that differ only in their recordings' keys give the same reply to any command but
+// a right guess. They still differ only by the key afterward, so that goes for any run of commands.
 pub fn keeps_key_secret(
-  one: Receiver,
-  other: Receiver,
+  edit one: Receiver,
+  edit other: Receiver,
   request: Command,
-  tuning: Tuning,
+  new_key: Str,
   now: MonotonicTime,
-) -> Bool fails nothing {
+) -> ProofOnly<Bool> fails nothing {
   proved require one.differs_only_by_key(other)
   proved require if request is :stop(guess) { not one.has_key(guess) and not other.has_key(guess) }
   claim result
 
-  told(one, request, tuning, now) == told(other, request, tuning, now)
-}
-
-// All that `run` takes from the receiver for a request. `tuning` stands for the planner's answer.
-fn told(
-  take receiver: Receiver,
-  request: Command,
-  tuning: Tuning,
-  now: MonotonicTime,
-) -> (Refusal?, Text, MonotonicTime) {
-  receiver.expire(now)
-  var refusal: Refusal? = none
-  {
-    match request {
-      :feeds | :plan(_) | :status => {}
-      :tune(_) => receiver.tune(tuning, now)
-      :gain(wanted) => receiver.set_gains(wanted, now)
-      :wait | :spectrum => _ = receiver.settled_setup(now)
-      :record(setup, seconds) => receiver.record(setup, seconds, "a new key", now)
-      :stop(guess) => receiver.stop(guess, now)
-    }
-  } catch problem {
-    refusal = problem
+  is_same = told(edit one, request, new_key, now) == told(edit other, request, new_key, now)
+  prove one.differs_only_by_key(other) by {
+    unfold told
+    unfold run
+    cases request
   }
 
-  (refusal, reply.status(receiver, now), receiver.settled_at())
+  proof_only(is_same and one.differs_only_by_key(other))
+}
+
+type Told = reply(Text) | uneven(Uneven) | untunable(Untunable) | flaw(Flaw) | refusal(Refusal)
+
+fn told(edit receiver: Receiver, request: Command, new_key: Str, now: MonotonicTime) -> Told {
+  Told.reply(run(edit receiver, request, new_key, now)) catch e {
+    match e {
+      Uneven(problem) => :uneven(problem)
+      Untunable(reason) => :untunable(reason)
+      Flaw(flaw) => :flaw(flaw)
+      Refusal(refusal) => :refusal(refusal)
+    }
+  }
 }
