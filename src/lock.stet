@@ -43,6 +43,9 @@ pub fn Lock.new(oscillator: Oscillator, frequency: Int, start: MonotonicTime) ->
 }
 
 pub fn Lock.moved_to(self, frequency: Int, now: MonotonicTime) -> Lock {
+  // Until it has locked, its way is still measured from where it was last at rest.
+  claim if max(now, @since) < @at { result.origin == @origin }
+
   if frequency == @frequency { return self }
   start = max(now, @since)
 
