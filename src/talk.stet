@@ -31,6 +31,13 @@ pub fn handle_connection(edit connection: listener.Connection) {
   // No command gets around the receiver's rules by making a new one.
   claim never uses Receiver.new
 
+  // What's run is what was read, and what's sent is its reply, untouched.
+  claim before answer(request) { last command.parse returned request }
+  claim before listener.Connection.send(_, bytes) {
+    (last answer returned text and bytes == text)
+      or (last reply.bad_line returned text and bytes == text)
+  }
+
   loop {
     connection.mark_idle()  // A shutdown doesn't wait for a connection that is between requests.
     line = connection.read_line(max_line_size)
