@@ -78,10 +78,13 @@ fn answer(request: Command) -> Text {
   claim last control.run returned result or (control.run failed and result.starts_with("error "))
 
   new_key = codec.hex(Random.bytes(16))
-  shared_state.change(
-    Shared,
-    (state, _) => control.run(edit state, request, new_key, Clock.monotonic()),
-  ) catch e {
+  shared_state.change(Shared, (state, _) => {
+    // Nothing else changes the receiver, before the command or after it.
+    claim before control.run(found, _, _, _) { found == old state }
+    claim every control.run(left, _, _, _) returned _ { state == left }
+
+    control.run(edit state, request, new_key, Clock.monotonic())
+  }) catch e {
     match e {
       Uneven(problem) => reply.uneven(problem)
       Untunable(reason) => reply.untunable(reason)
