@@ -43,8 +43,13 @@ pub fn Lock.new(oscillator: Oscillator, frequency: Int, start: MonotonicTime) ->
 }
 
 pub fn Lock.moved_to(self, frequency: Int, now: MonotonicTime) -> Lock {
-  // Until it has locked, its way is still measured from where it was last at rest.
-  claim if max(now, @since) < @at { result.origin == @origin }
+  // Its way is measured afresh when it leaves a lock, and at no other time.
+  spec leaves_at = max(now, @since)
+  claim if leaves_at >= @at and frequency != @frequency {
+    result.origin.frequency == @frequency and result.origin.at == leaves_at
+  } else {
+    result.origin == @origin
+  }
 
   if frequency == @frequency { return self }
   start = max(now, @since)
