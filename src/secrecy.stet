@@ -18,7 +18,7 @@ pub fn keeps_key_secret(
   prove one.differs_only_by_key(other) by {
     unfold told
     unfold run
-    cases request
+    cases request  // No command copies the key into the rest of the receiver.
   }
 
   proof_only(is_same and one.differs_only_by_key(other))
