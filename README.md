@@ -83,7 +83,7 @@ The power is at the feed, spread evenly over the band. A test holds the program 
 | `plan …` | Takes the same arguments, and shows the settings and the interference without changing anything. |
 | `gain DB1 DB2`, `gain auto` | Sets the gains, each from 0 to 30 dB, or chooses them again. |
 | `status` | Shows the settings, and the state: `warming`, `untuned`, `locking`, `ready` or `recording`. |
-| `wait` | Answers once the warm-up and locking that are under way have ended. |
+| `wait` | Answers once the warm-up and locking that are under way have ended. It names the setup then in force, which may be someone else's. |
 | `spectrum` | Gives each channel's center on the sky, its power and its interferers, in the sampler's order. |
 | `record SETUP SECONDS` | Freezes the settings for up to a day, and answers `ok key=KEY`. SETUP is the number from `tune`, `gain` or `status`, so that you can't record someone else's change by accident. |
 | `stop KEY` | Ends a recording early. |
@@ -98,17 +98,18 @@ Proved, for ideal mixers and filters as src/physics.stet describes them. The num
 1. **Frequencies.** The channels share the band out equally, flipped or not. A signal at a channel's sky frequency lands exactly on its center, and no other signal does. The spectrum prints that frequency for every channel, in order.
 2. **The band.** A tuning is for exactly the center, width and channels that were asked for. All of the band passes every filter, and the oscillators can make their settings. A request is only refused if its channels are uneven, if the settings that it gives won't do, or if it gives none and none would. A `tune` is also refused during a recording.
 3. **Mirrors.** No tuning, chosen or given, lets a mirror into any channel.
-4. **Recordings.** The settings can't change during one, and only its key or its time ends it. The key is 16 random bytes, and the receiver's status and refusals don't depend on it, short of a right guess.
+4. **Recordings.** The settings can't change during one, and only its key or its time ends it. The key is 16 random bytes, and no later reply depends on it, short of a right guess.
 5. **Warm-up and locking.** A spectrum is only made when the receiver is warm and locked. A recording starts exactly when it's warm, locked, not already recording, and has the setup that was named. An oscillator that moves is unlocked for its lock time, and no series of tunings locks it sooner than going straight there would. No other command touches a lock.
 6. **Interference.** A channel of the spectrum names the listed interferers that overlap it, and no others. The `rfi` lines of `plan`, `tune`, `gain` and `status` give just the same channels.
 
-It's also proved that a refused command changes nothing, that a command's tuning, gains, duration and key reach the receiver as they were read, and that locks and recordings are judged by the clock's time.
+It's also proved that a `tune`, `gain`, `record` or `stop` that succeeds has done what it asked, and that nothing else changes the settings, not even a refused command. Locks and recordings are judged by the clock's time.
 
-The proofs start from a command that has been read, and end at the text of its reply. They cover the calls that return, and don't rule out a panic. They take the hardware's figures and the list of interferers as given. The proof about the key (src/secrecy.stet) has its own list of what each command asks of the receiver, which a new command has to be added to, and it says nothing of timing.
+The proofs start from a command that has been read, and end at the text of its reply. They cover the calls that return, and don't rule out a panic. They take the hardware's figures and the list of interferers as given. The proof about the key (src/secrecy.stet) says nothing of how long a reply takes.
 
 Only tested:
 - That the hardware's figures and the interferers are those on this page, and how long the warm-up is.
-- Reading commands, sending replies, and clients that act at once.
-- The `band`, `stage`, `output` and `gain` lines, the reason that a refusal gives, and how long `wait` waits.
+- Reading commands, running and answering each just once, and clients that act at once.
+- The `feed`, `band`, `stage`, `output`, `gain` and `ok` lines, the reason and advice that a refusal gives, and how long `wait` waits.
+- That a setup's number from before a restart is refused.
 - Which of the settings that would do is chosen.
 - Power levels, the choice of gains, and which gains overload a stage. A slow model checks the levels.
