@@ -6,6 +6,8 @@
 - **When is a mirror "through"?** Here, when any of it would land in an output channel, even by a filter's skirt or on the band's very edge. A mirror that is sampled but falls outside every channel does no harm, and is allowed.
 - **Should a recording keep data?** Here it only holds the settings still, for whatever stores the samples. Nothing is saved, so a restart is a power cycle: the recording ends, and the receiver comes back cold and untuned.
 - **Who may use the receiver?** SPEC.md names no accounts, so anyone who can reach the port may tune and record.
+- **Should an operator be able to end a recording?** Here only its key can. If the key is lost, or its reply never arrives, the receiver is held for up to a day, unless the server is restarted.
+- **Is a band a mirror of itself?** Settings that bring the band into the channels twice, by two products, are refused as a mirror, as in `52MHz 2MHz 1 vhf 400MHz sum 400MHz low_side`. No other sky gets in there, but the two copies could add or cancel.
 
 ## Rules that must always hold
 1. The frequency on a channel is exactly the sky frequency at its center, in whole hertz, even when the band is flipped.
@@ -17,8 +19,7 @@
 
 ## Other rules
 - The planner takes the clean setting that best centers the band in the first filter. On a tie it prefers an unflipped band, and then the lower feed. It doesn't steer around interference.
-- Near 2.6 GHz the S feed lets a mirror in on either side, so bands there are refused. The gap grows with the band's width.
-- Settings that bring the band itself into the channels twice, by two products, are refused as a mirror.
+- Near 2.6 GHz the S feed lets a mirror in on either side, so bands there are refused. The gap grows with the band's width, from centers of about 2595–2655 MHz for the narrowest to 2448–2802 MHz for the widest.
 - A band within 1 kHz of the full 96 MHz only fits if lo2 has a step close enough to center it.
 - An `uneven` refusal suggests the nearest even widths on both sides, since the wider may not fit.
 - A refused command changes nothing.
