@@ -33,6 +33,8 @@ Warming up takes 30 seconds unless you say otherwise. There's no sign-in, so lis
 
 ## The receiver
 
+The hardware's figures are invented, loosely after the Karoo's telescopes, and so are the built-in interferers' strengths. Replace them before you trust a result at a real dish.
+
     feed → mixer (lo1) → filter (if1) → gain → mixer (lo2) → filter (if2) → gain → sampler
 
 | Part | MHz | |
