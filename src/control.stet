@@ -14,6 +14,7 @@ import ./receiver { Receiver, Refusal, is_timed_right }
 pub fn run(edit receiver: Receiver, request: Command, new_key: Str, now: MonotonicTime) -> Text {
   spec before = old receiver
   spec running = before.recording_at(now)
+  spec listed = before.survey.interferers
 
   // Nothing is retuned during a recording.
   claim if running is not none { receiver.setup == before.setup }
@@ -39,8 +40,11 @@ pub fn run(edit receiver: Receiver, request: Command, new_key: Str, now: Monoton
     :tune(wanted) => running is none and planner.plan(wanted) succeeds
     :gain(wanted) => running is none
       and before.setup is some(setup)
-      and power.overload(setup.tuning.route, wanted else power.choose_gains(setup.tuning.route))
-        is none
+      and power.overload(
+        setup.tuning.route,
+        wanted else power.choose_gains(setup.tuning.route, listed),
+        listed,
+      ) is none
     :wait | :spectrum => before.settled_setup(now) succeeds
     :record(number, _) =>
       running is none and before.settled_setup(now) returns setup and setup.number == number
@@ -51,23 +55,23 @@ pub fn run(edit receiver: Receiver, request: Command, new_key: Str, now: Monoton
   claim if succeeds {
     match request {
       :feeds => true
-      :plan(wanted) => result == reply.plan(planner.plan(wanted))
+      :plan(wanted) => result == reply.plan(planner.plan(wanted), listed)
       :tune(wanted) => receiver.setup is some(setup)
         and setup.tuning == planner.plan(wanted)
-        and setup.gains == power.choose_gains(setup.tuning.route)
+        and setup.gains == power.choose_gains(setup.tuning.route, listed)
         and is_timed_right(setup.first, before.setup?.first, max(now, before.warm_at))
         and is_timed_right(setup.second, before.setup?.second, max(now, before.warm_at))
         and result == reply.status(receiver, now)
       :gain(wanted) => receiver.setup is some(setup)
         and before.setup is some(was)
-        and setup.gains == (wanted else power.choose_gains(was.tuning.route))
+        and setup.gains == (wanted else power.choose_gains(was.tuning.route, listed))
         and setup.tuning == was.tuning
         and setup.first == was.first
         and setup.second == was.second
         and result == reply.status(receiver, now)
       :status => result == reply.status(receiver, now)
       :wait => receiver.setup is some(setup) and result == reply.settled(setup)
-      :spectrum => receiver.setup is some(setup) and result == reply.channels(setup)
+      :spectrum => receiver.setup is some(setup) and result == reply.channels(setup, listed)
       :record(_, seconds) => receiver.has_key(new_key)
         and every time: MonotonicTime {
           (receiver.recording_at(time) is not none) == (time < now + seconds * 1s)
@@ -80,7 +84,7 @@ pub fn run(edit receiver: Receiver, request: Command, new_key: Str, now: Monoton
   receiver.expire(now)
   match request {
     :feeds => reply.feeds()
-    :plan(wanted) => reply.plan(planner.plan(wanted))
+    :plan(wanted) => reply.plan(planner.plan(wanted), receiver.survey.interferers)
     :tune(wanted) => {
       receiver.tune(planner.plan(wanted), now)
       reply.status(receiver, now)
@@ -91,7 +95,7 @@ pub fn run(edit receiver: Receiver, request: Command, new_key: Str, now: Monoton
     }
     :status => reply.status(receiver, now)
     :wait => reply.settled(receiver.settled_setup(now))
-    :spectrum => reply.channels(receiver.settled_setup(now))
+    :spectrum => reply.channels(receiver.settled_setup(now), receiver.survey.interferers)
     :record(setup, seconds) => {
       receiver.record(setup, seconds, new_key, now)
       reply.recording(new_key)

@@ -1,7 +1,7 @@
 // Short ways for tests to write routes and slices, and a model that they share.
 import ./band { mhz }
 import ./hardware { Feed }
-import ./interference { Interferer }
+import ./interference { built_in }
 import ./mixer { Conversion, Mixer }
 import ./route { Route }
 import ./slice { ChannelCount, Slice }
@@ -22,7 +22,7 @@ pub fn slice_in_mhz(center: Int, width: Int, channels: ChannelCount = 4) -> Slic
 // with src/power.stet. It relies on the interferers' edges being whole megahertz.
 pub fn milliwatts_above(low: Int) -> F64 {
   var total = F64(10).pow(-18.56) * 1e6
-  for interferer in Interferer.all {
+  for interferer in built_in {
     (from, to) = (interferer.band.low / mhz, interferer.band.high / mhz)
     if from <= low < to {
       total += F64(10).pow(F64(interferer.dbm) / 10.0) / F64(to - from)

@@ -2,31 +2,39 @@
 import ./band { Band }
 import ./tuning { Tuning }
 
-// In order of frequency, as in README.md. `dbm` is the power at the feed, spread evenly over the
-// band.
-pub table Interferer | band: Band              | dbm: Int {
-  fm_radio           | Band.in_mhz(88, 108)    | -85
-  airband            | Band.in_mhz(118, 137)   | -95
-  orbcomm            | Band.in_mhz(137, 138)   | -82
-  vhf_tv             | Band.in_mhz(174, 238)   | -100
-  uhf_tv             | Band.in_mhz(582, 590)   | -100
-  lte_downlink       | Band.in_mhz(791, 821)   | -98
-  gsm_uplink         | Band.in_mhz(880, 915)   | -100
-  gsm_downlink       | Band.in_mhz(925, 960)   | -82
-  aircraft_dme       | Band.in_mhz(962, 1213)  | -92
-  secondary_radar    | Band.in_mhz(1029, 1031) | -95
-  ads_b              | Band.in_mhz(1089, 1091) | -82
-  gps_l5             | Band.in_mhz(1166, 1187) | -90
-  gps_l2             | Band.in_mhz(1217, 1238) | -91
-  glonass_l2         | Band.in_mhz(1242, 1249) | -94
-  galileo_e6         | Band.in_mhz(1260, 1300) | -91
-  inmarsat           | Band.in_mhz(1525, 1559) | -86
-  gps_l1             | Band.in_mhz(1565, 1586) | -88
-  glonass_l1         | Band.in_mhz(1598, 1606) | -92
-  iridium            | Band.in_mhz(1616, 1627) | -78
-  wifi               | Band.in_mhz(2400, 2484) | -100
-  globalstar         | Band.in_mhz(2483, 2500) | -88
-  airport_radar      | Band.in_mhz(2700, 2900) | -96
+pub type Origin = built_in | reported
+
+// `dbm` is the power at the feed, spread evenly over the band.
+pub data Interferer { name: Text, band: Band, dbm: Int, origin: Origin } where band.low < band.high
+
+// In order of frequency, as in README.md.
+pub const built_in: List<Interferer> = [
+  built_in_mhz("fm_radio", 88, 108, dbm: -85),
+  built_in_mhz("airband", 118, 137, dbm: -95),
+  built_in_mhz("orbcomm", 137, 138, dbm: -82),
+  built_in_mhz("vhf_tv", 174, 238, dbm: -100),
+  built_in_mhz("uhf_tv", 582, 590, dbm: -100),
+  built_in_mhz("lte_downlink", 791, 821, dbm: -98),
+  built_in_mhz("gsm_uplink", 880, 915, dbm: -100),
+  built_in_mhz("gsm_downlink", 925, 960, dbm: -82),
+  built_in_mhz("aircraft_dme", 962, 1213, dbm: -92),
+  built_in_mhz("secondary_radar", 1029, 1031, dbm: -95),
+  built_in_mhz("ads_b", 1089, 1091, dbm: -82),
+  built_in_mhz("gps_l5", 1166, 1187, dbm: -90),
+  built_in_mhz("gps_l2", 1217, 1238, dbm: -91),
+  built_in_mhz("glonass_l2", 1242, 1249, dbm: -94),
+  built_in_mhz("galileo_e6", 1260, 1300, dbm: -91),
+  built_in_mhz("inmarsat", 1525, 1559, dbm: -86),
+  built_in_mhz("gps_l1", 1565, 1586, dbm: -88),
+  built_in_mhz("glonass_l1", 1598, 1606, dbm: -92),
+  built_in_mhz("iridium", 1616, 1627, dbm: -78),
+  built_in_mhz("wifi", 2400, 2484, dbm: -100),
+  built_in_mhz("globalstar", 2483, 2500, dbm: -88),
+  built_in_mhz("airport_radar", 2700, 2900, dbm: -96),
+]
+
+fn built_in_mhz(name: Str, low: Int, high: Int, dbm: Int) -> Interferer {
+  Interferer { name, band: Band.in_mhz(low, high), dbm, origin: :built_in }
 }
 
 // One that only touches the band's edge puts no power in it.

@@ -5,10 +5,10 @@ import ./slice { Slice }
 
 const readme: [u8] = embed "../README.md"
 
-test "the interferers are just those that README.md lists" {
+test "the built-in interferers are just those that README.md lists" {
   (_, rest) = readme.utf8_lossy().cut_text("| Interferer | MHz | dBm |\n|-|-|-|\n")
   (listed, _) = (rest else panic("README.md has no table of interferers")).cut_text("\n\n")
-  expect listed == Interferer.all.map(readme_row).join("\n")
+  expect listed == built_in.map(readme_row).join("\n")
 }
 
 fn readme_row(interferer: Interferer) -> Text {
@@ -24,7 +24,7 @@ test "a landing has just the channels whose sky the interferer shares, flipped o
   )
   tuning = Tuning(Slice(1590 * mhz + each(-1, 0, 1), 80 * mhz, each(1, 5, 80, 4000)), route)
   half = tuning.slice.channel_width() / 2
-  for interferer in Interferer.all {
+  for interferer in built_in {
     landing = interferer.landing(tuning)
     for channel in 0..tuning.slice.channels {
       center = tuning.sky_center(channel)

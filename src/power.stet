@@ -23,9 +23,9 @@ fn to_milliwatts(dbm: F64) -> F64 { F64(10).pow(dbm / 10.0) }
 fn to_dbm(milliwatts: F64) -> F64 { 10.0 * milliwatts.log10() }
 
 // The noise and interference that the feed picks up from a part of the sky.
-fn milliwatts_in(sky: Band) -> F64 {
+fn milliwatts_in(sky: Band, interferers: [Interferer]) -> F64 {
   var total = to_milliwatts(noise_dbm_per_hz) * F64(sky.width())
-  for interferer in Interferer.all {
+  for interferer in interferers {
     if not interferer.is_in(sky) { continue }
     share = F64(interferer.band.overlap(sky).width()) / F64(interferer.band.width())
     total += to_milliwatts(F64(interferer.dbm)) * share
@@ -34,12 +34,13 @@ fn milliwatts_in(sky: Band) -> F64 {
   total
 }
 
-fn whole_dbm_in(bands: [Band]) -> Int {
-  to_dbm(bands.sum(milliwatts_in)).ceil().to_int() else panic("a tuning always lets some noise in")
+fn whole_dbm_in(bands: [Band], interferers: [Interferer]) -> Int {
+  milliwatts = bands.sum(sky => milliwatts_in(sky, interferers))
+  to_dbm(milliwatts).ceil().to_int() else panic("a tuning always lets some noise in")
 }
 
 // An amplifier carries all that its filter lets in, by any route, and not only the slice.
-pub fn levels(route: Route, gains: Gains) -> Levels {
+pub fn levels(route: Route, gains: Gains, interferers: [Interferer]) -> Levels {
   var past_first = List<Band>(), past_second = List<Band>()
   for first in Conversion.all {
     mixer = Mixer { ..route.first, conversion: first }
@@ -50,8 +51,8 @@ pub fn levels(route: Route, gains: Gains) -> Levels {
   }
 
   Levels {
-    first: whole_dbm_in(past_first) + feed_gain - mixer_loss + gains.first,
-    second: whole_dbm_in(past_second) + gains.overall(),
+    first: whole_dbm_in(past_first, interferers) + feed_gain - mixer_loss + gains.first,
+    second: whole_dbm_in(past_second, interferers) + gains.overall(),
   }
 }
 
@@ -59,13 +60,13 @@ pub fn levels(route: Route, gains: Gains) -> Levels {
 fn Gains.overall(self) -> Int { feed_gain - 2 * mixer_loss + @first + @second }
 
 // The power at the sampler from a part of the tuned slice.
-pub fn sampled_dbm(sky: Band, gains: Gains) -> F64 {
-  to_dbm(milliwatts_in(sky)) + F64(gains.overall())
+pub fn sampled_dbm(sky: Band, gains: Gains, interferers: [Interferer]) -> F64 {
+  to_dbm(milliwatts_in(sky, interferers)) + F64(gains.overall())
 }
 
 // As much gain as the headroom allows, as early as possible, where it best outweighs later noise.
-pub fn choose_gains(route: Route) -> Gains {
-  bare = levels(route, Gains { first: 0, second: 0 })
+pub fn choose_gains(route: Route, interferers: [Interferer]) -> Gains {
+  bare = levels(route, Gains { first: 0, second: 0 }, interferers)
   first = most_gain(:first, bare.first)
   Gains { first, second: most_gain(:second, bare.second + first) }
 }
@@ -75,8 +76,8 @@ fn most_gain(amplifier: Amplifier, input_dbm: Int) -> Gain {
 }
 
 // An overloaded stage would smear interference over channels that are reported as clean.
-pub fn overload(route: Route, gains: Gains) -> Overload? {
-  Levels { first, second } = levels(route, gains)
+pub fn overload(route: Route, gains: Gains, interferers: [Interferer]) -> Overload? {
+  Levels { first, second } = levels(route, gains, interferers)
   if first > Amplifier.first.limit_dbm { return Overload { amplifier: :first, dbm: first } }
   if second > Amplifier.second.limit_dbm { return Overload { amplifier: :second, dbm: second } }
   none

@@ -1,19 +1,21 @@
 import ./band { mhz }
 import ./hardware { Feed }
 import ./helpers { milliwatts_above, route_in_mhz }
+import ./interference { built_in }
 import ./planner { Request }
 
 const quiet: Route = route_in_mhz(:l, (1020, :low_side), (336, :low_side))
 
 // By hand: 140 MHz of noise is -104.1 dBm at the feed, and the 122 MHz that's sampled is -104.7.
 test "a quiet band gets nearly all of the first gain" {
-  expect levels(quiet, Gains { first: 0, second: 0 }) == Levels { first: -51, second: -58 }
-  expect choose_gains(quiet) == Gains { first: 29, second: 17 }
+  expect levels(quiet, Gains { first: 0, second: 0 }, built_in)
+    == Levels { first: -51, second: -58 }
+  expect choose_gains(quiet, built_in) == Gains { first: 29, second: 17 }
 }
 
 test "Iridium turns the gain down from outside the slice" {
   hydroxyl = route_in_mhz(:l, (2070, :high_side), (339, :low_side))
-  expect choose_gains(hydroxyl).first == 2
+  expect choose_gains(hydroxyl, built_in).first == 2
 }
 
 test "the levels count every product that a swept tone gets through by" {
@@ -35,8 +37,11 @@ test "the levels count every product that a swept tone gets through by" {
     // No tuning has such settings, since nothing gets through them.
     if past_second == 0.0 { continue }
 
-    found =
-      levels(route_in_mhz(feed, (lo1, :low_side), (lo2, :low_side)), Gains { first: 3, second: 5 })
+    found = levels(
+      route_in_mhz(feed, (lo1, :low_side), (lo2, :low_side)),
+      Gains { first: 3, second: 5 },
+      built_in,
+    )
     expect F64(found.first) == (10.0 * past_first.log10()).ceil() + 56.0
     expect F64(found.second) == (10.0 * past_second.log10()).ceil() + 54.0
     compared += 1
@@ -46,12 +51,14 @@ test "the levels count every product that a swept tone gets through by" {
 }
 
 test "each stage may reach its limit, and no more" {
-  expect overload(quiet, Gains { first: 30, second: 28 }) is none
-  expect overload(quiet, Gains { first: 30, second: 29 }) == Overload { amplifier: :second, dbm: 1 }
+  expect overload(quiet, Gains { first: 30, second: 28 }, built_in) is none
+  expect overload(quiet, Gains { first: 30, second: 29 }, built_in)
+    == Overload { amplifier: :second, dbm: 1 }
 
   loud = route_in_mhz(:l, (2070, :high_side), (339, :low_side))
-  expect overload(loud, Gains { first: 14, second: 0 }) is none
-  expect overload(loud, Gains { first: 15, second: 0 }) == Overload { amplifier: :first, dbm: -9 }
+  expect overload(loud, Gains { first: 14, second: 0 }, built_in) is none
+  expect overload(loud, Gains { first: 15, second: 0 }, built_in)
+    == Overload { amplifier: :first, dbm: -9 }
 }
 
 test "chosen gains leave the headroom all across the sky" {
@@ -61,8 +68,8 @@ test "chosen gains leave the headroom all across the sky" {
       continue
     }
 
-    gains = choose_gains(tuning.route)
-    found = levels(tuning.route, gains)
+    gains = choose_gains(tuning.route, built_in)
+    found = levels(tuning.route, gains, built_in)
     expect found.first == -22 or (found.first < -22 and gains.first == max_gain)
 
     // An interferer that only the second filter stops can cost more gain than is left to add.
@@ -75,7 +82,7 @@ test "chosen gains leave the headroom all across the sky" {
 
 // So there are safe gains for any route that a client gives.
 test "the whole sky by all nine routes overloads nothing at no gain" {
-  everything = whole_dbm_in([Band.in_mhz(0, 4000); 9])
+  everything = whole_dbm_in([Band.in_mhz(0, 4000); 9], built_in)
   expect everything + feed_gain - mixer_loss <= Amplifier.first.limit_dbm
   expect everything + Gains { first: 0, second: 0 }.overall() <= Amplifier.second.limit_dbm
 }

@@ -4,6 +4,7 @@ import sha256
 import ./hardware { Oscillator }
 import ./lock { Lock, earliest_lock }
 import ./power { Gains, Overload }
+import ./survey { Survey }
 import ./tuning { Tuning }
 
 // The settings in force. Each change gets the next number.
@@ -20,6 +21,7 @@ pub data Recording { key: Text, ends_at: MonotonicTime }
 pub type Receiver {
   pub readonly warm_at: MonotonicTime,
   base_number: Int,  // The first setup gets the number after this.
+  pub readonly survey: Survey,
   pub readonly setup: Setup? = none,
   recording: Recording? = none,
 }
@@ -67,7 +69,7 @@ pub type State = warming(Duration) | untuned | locking(Duration) | ready | recor
 pub type Refusal = not_now(State) | setup_changed(current: Int) | wrong_key | overload(Overload)
 
 pub fn Receiver.new(warm_at: MonotonicTime, base_number: Int) -> Receiver {
-  Receiver { warm_at, base_number }
+  Receiver { warm_at, base_number, survey: Survey() }
 }
 
 fn Setup.locked_at(self) -> MonotonicTime { max(@first.at, @second.at) }
@@ -123,7 +125,8 @@ pub fn Receiver.tune(edit self, tuning: Tuning, now: MonotonicTime) {
   claim succeeds == (old @recording is none)
   claim if succeeds { @setup?.tuning == tuning }
   claim if succeeds {
-    @setup?.gains == power.choose_gains(tuning.route) and @setup?.number == (old self).next_number()
+    @setup?.gains == power.choose_gains(tuning.route, @survey.interferers)
+      and @setup?.number == (old self).next_number()
   }
 
   claim if succeeds and @setup is some(setup) {
@@ -136,7 +139,7 @@ pub fn Receiver.tune(edit self, tuning: Tuning, now: MonotonicTime) {
   @setup = Setup {
     number: (@setup?.number else @base_number) + 1,
     tuning,
-    gains: power.choose_gains(tuning.route),
+    gains: power.choose_gains(tuning.route, @survey.interferers),
     first: relock(:lo1, @setup?.first, tuning.route.first.oscillator, start),
     second: relock(:lo2, @setup?.second, tuning.route.second.oscillator, start),
   }
@@ -162,8 +165,8 @@ pub fn Receiver.set_gains(edit self, wanted: Gains?, now: MonotonicTime) {
 
   // Any gains that overload nothing are taken as they are, once it's tuned and not recording.
   claim if (old @recording) is none and (old @setup) is some(was) {
-    asked = wanted else power.choose_gains(was.tuning.route)
-    succeeds == (power.overload(was.tuning.route, asked) is none)
+    asked = wanted else power.choose_gains(was.tuning.route, @survey.interferers)
+    succeeds == (power.overload(was.tuning.route, asked, @survey.interferers) is none)
       and if succeeds { @setup?.gains == asked and @setup?.number == was.number + 1 }
   } else {
     fails
@@ -171,8 +174,11 @@ pub fn Receiver.set_gains(edit self, wanted: Gains?, now: MonotonicTime) {
 
   if @recording is not none { fail Refusal.not_now(@state(now)) }
   setup = @setup else fail Refusal.not_now(:untuned)
-  gains = wanted else power.choose_gains(setup.tuning.route)
-  if power.overload(setup.tuning.route, gains) is some(overload) { fail Refusal.overload(overload) }
+  gains = wanted else power.choose_gains(setup.tuning.route, @survey.interferers)
+  if power.overload(setup.tuning.route, gains, @survey.interferers) is some(overload) {
+    fail Refusal.overload(overload)
+  }
+
   @setup = Setup { ..setup, number: setup.number + 1, gains }
 }
 
@@ -235,6 +241,7 @@ pub spec fn Receiver.has_key(self, key: Str) -> Bool {
 pub spec fn Receiver.differs_only_by_key(self, other: Receiver) -> Bool {
   @warm_at == other.warm_at
     and @base_number == other.base_number
+    and @survey == other.survey
     and @setup == other.setup
     and @recording?.ends_at == other.recording?.ends_at
 }

@@ -67,26 +67,26 @@ fn feed_line(feed: Feed) -> Text {
   "feed {feed.name} pass={feed.filter.pass} reach={feed.filter.reach}\n"
 }
 
-pub fn plan(tuning: Tuning) -> Text {
-  claim result == settings_lines(tuning) + rfi_lines(tuning) + "ok\n"
+pub fn plan(tuning: Tuning, interferers: [Interferer]) -> Text {
+  claim result == settings_lines(tuning) + rfi_lines(tuning, interferers) + "ok\n"
 
-  settings_lines(tuning) + landing_lines(tuning) + done
+  settings_lines(tuning) + landing_lines(tuning, interferers) + done
 }
 
 pub fn status(receiver: Receiver, now: MonotonicTime) -> Text {
   claim if receiver.setup is some(setup) {
     result
       == settings_lines(setup.tuning)
-        + gain_line(setup)
-        + rfi_lines(setup.tuning)
+        + gain_line(setup, receiver.survey.interferers)
+        + rfi_lines(setup.tuning, receiver.survey.interferers)
         + "ok setup={setup.number} {state_fields(receiver.state(now))}\n"
   }
 
   state = state_fields(receiver.state(now))
   setup = receiver.setup else return "ok {state}\n"
   settings_lines(setup.tuning)
-    + gain_line(setup)
-    + landing_lines(setup.tuning)
+    + gain_line(setup, receiver.survey.interferers)
+    + landing_lines(setup.tuning, receiver.survey.interferers)
     + "ok setup={setup.number} {state}\n"
 }
 
@@ -123,15 +123,15 @@ fn settings_lines(tuning: Tuning) -> Text {
     """
 }
 
-fn gain_line(setup: Setup) -> Text {
+fn gain_line(setup: Setup, interferers: [Interferer]) -> Text {
   gains = setup.gains
-  levels = power.levels(setup.tuning.route, gains)
+  levels = power.levels(setup.tuning.route, gains, interferers)
   "gain db1={gains.first} db2={gains.second} if1_dbm={levels.first} if2_dbm={levels.second}\n"
 }
 
 // A line for each interferer that has a landing, and for no other.
-spec fn rfi_lines(tuning: Tuning) -> [u8] {
-  Interferer.all.flat_map(interferer => rfi_line(interferer, tuning))
+spec fn rfi_lines(tuning: Tuning, interferers: [Interferer]) -> [u8] {
+  interferers.flat_map(interferer => rfi_line(interferer, tuning))
 }
 
 spec fn rfi_line(interferer: Interferer, tuning: Tuning) -> [u8] {
@@ -139,12 +139,12 @@ spec fn rfi_line(interferer: Interferer, tuning: Tuning) -> [u8] {
   "rfi {interferer.name} sky={landing.sky} if2={landing.sampled} channels={landing.first_channel}..{landing.last_channel}\n"
 }
 
-fn landing_lines(tuning: Tuning) -> Text {
-  claim result == rfi_lines(tuning)
+fn landing_lines(tuning: Tuning, interferers: [Interferer]) -> Text {
+  claim result == rfi_lines(tuning, interferers)
 
   var lines = ""
-  for at, interferer in Interferer.all {
-    invariant lines == Interferer.all[..at].flat_map(earlier => rfi_line(earlier, tuning))
+  for at, interferer in interferers {
+    invariant lines == interferers[..at].flat_map(earlier => rfi_line(earlier, tuning))
 
     landing = interferer.landing(tuning) else continue
     channels = "{landing.first_channel}..{landing.last_channel}"
@@ -154,15 +154,15 @@ fn landing_lines(tuning: Tuning) -> Text {
   lines
 }
 
-pub fn channels(setup: Setup) -> Text {
+pub fn channels(setup: Setup, interferers: [Interferer]) -> Text {
   // A line for every channel, in order.
-  claim result == channel_lines(setup, setup.tuning.slice.channels) + settled(setup)
+  claim result == channel_lines(setup, interferers, setup.tuning.slice.channels) + settled(setup)
 
   var lines = ""
   for number in 0..setup.tuning.slice.channels {
-    invariant lines == channel_lines(setup, number)
+    invariant lines == channel_lines(setup, interferers, number)
 
-    channel = spectrum.measure(setup.tuning, setup.gains, number)
+    channel = spectrum.measure(setup.tuning, setup.gains, interferers, number)
     names = channel.interferers.map(interferer => interferer.name)
     rfi = if names.is_empty() { "none" } else { names.join(",") }
     lines += "channel {number} sky={channel.sky} dbm={channel.dbm.to_fixed(1)} rfi={rfi}\n"
@@ -171,11 +171,12 @@ pub fn channels(setup: Setup) -> Text {
   lines + settled(setup)
 }
 
-spec fn channel_lines(setup: Setup, count: Int) -> [u8] {
+spec fn channel_lines(setup: Setup, interferers: [Interferer], count: Int) -> [u8] {
   require 0 <= count <= setup.tuning.slice.channels
 
-  range_list(0, count)
-    .flat_map(number => channel_line(number, spectrum.measure(setup.tuning, setup.gains, number)))
+  range_list(0, count).flat_map(
+    number => channel_line(number, spectrum.measure(setup.tuning, setup.gains, interferers, number))
+  )
 }
 
 spec fn channel_line(number: Int, channel: Channel) -> [u8] {

@@ -8,14 +8,15 @@ import ./tuning { Tuning }
 // `sky` is the frequency at the channel's center, and `dbm` is its power at the sampler.
 pub data Channel { sky: Int, dbm: F64, interferers: List<Interferer> }
 
-pub fn measure(tuning: Tuning, gains: Gains, channel: Int) -> Channel {
+pub fn measure(tuning: Tuning, gains: Gains, interferers: [Interferer], channel: Int) -> Channel {
   require 0 <= channel < tuning.slice.channels
   claim result.sky == tuning.sky_center(channel)
 
-  // It names the interferers that have a hertz or more in the channel, and no others.
+  // It names the listed interferers that have a hertz or more in the channel, and no others.
   claim every interferer: Interferer {
     result.interferers.has(interferer)
-      == (2 * (interferer.band.low - result.sky) < tuning.slice.channel_width()
+      == (interferers.has(interferer)
+        and 2 * (interferer.band.low - result.sky) < tuning.slice.channel_width()
         and 2 * (result.sky - interferer.band.high) < tuning.slice.channel_width())
   }
 
@@ -24,15 +25,22 @@ pub fn measure(tuning: Tuning, gains: Gains, channel: Int) -> Channel {
   covered = Band { low: sky - half_width, high: sky + half_width }
   Channel {
     sky,
-    dbm: power.sampled_dbm(covered, gains),
-    interferers: Interferer.all.filter(interferer => interferer.is_in(covered)),
+    dbm: power.sampled_dbm(covered, gains, interferers),
+    interferers: interferers.filter(interferer => interferer.is_in(covered)),
   }
 }
 
 // The `rfi` lines of `plan`, `tune` and `status` name the same channels as the spectrum does.
-pub proof fn landings_match(tuning: Tuning, gains: Gains, interferer: Interferer, channel: Int) {
+pub proof fn landings_match(
+  tuning: Tuning,
+  gains: Gains,
+  interferers: [Interferer],
+  interferer: Interferer,
+  channel: Int,
+) {
+  require interferers.has(interferer)
   require 0 <= channel < tuning.slice.channels
-  claim measure(tuning, gains, channel).interferers.has(interferer)
+  claim measure(tuning, gains, interferers, channel).interferers.has(interferer)
     == (interferer.landing(tuning) is some(landing)
       and landing.first_channel <= channel <= landing.last_channel)
 
@@ -59,17 +67,18 @@ pub proof fn landings_match(tuning: Tuning, gains: Gains, interferer: Interferer
 pub proof fn no_interference_is_hidden(
   tuning: Tuning,
   gains: Gains,
+  interferers: [Interferer],
   interferer: Interferer,
   channel: Int,
   signal: Signal,
 ) {
   require 0 <= channel < tuning.slice.channels
-  require is_within(signal.sky, interferer.band)
+  require interferers.has(interferer) and is_within(signal.sky, interferer.band)
   require arrives(
     signal, tuning.route.feed, tuning.route.first.oscillator, tuning.route.second.oscillator,
   )
   require 0
     < signal.sampled - tuning.sampled_band().low - channel * tuning.slice.channel_width()
     < tuning.slice.channel_width()
-  claim measure(tuning, gains, channel).interferers.has(interferer)
+  claim measure(tuning, gains, interferers, channel).interferers.has(interferer)
 }

@@ -1,4 +1,5 @@
 import ./helpers { milliwatts_above, route_in_mhz, slice_in_mhz }
+import ./interference { built_in }
 import ./mixer { Conversion }
 
 test "a channel's power is that of all its sky, flipped or not" {
@@ -17,7 +18,7 @@ test "a channel's power is that of all its sky, flipped or not" {
     }
 
     milliwatts = List.filled_by(width, offset => milliwatts_above(low + offset)).sum()
-    found = measure(tuning, Gains { first: 3, second: 5 }, channel)
+    found = measure(tuning, Gains { first: 3, second: 5 }, built_in, channel)
     expect (found.dbm - (10.0 * milliwatts.log10() + 54.0)).abs() < 1e-9
   }
 }
