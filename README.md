@@ -47,7 +47,7 @@ The hardware's figures are invented, loosely after the Karoo's telescopes, and s
 
 A mixer makes the `sum` (input + oscillator) and the difference, which is `low_side` (input − oscillator) or `high_side` (oscillator − input, which flips the band). A mirror is any other sky that reaches your channels by the products that you didn't want.
 
-## The known interferers
+## The built-in interferers
 
 The power is at the feed, spread evenly over the band. A test holds the program to this table.
 
@@ -89,10 +89,19 @@ The power is at the feed, spread evenly over the band. A test holds the program 
 | `spectrum` | Gives each channel's center on the sky, its power and its interferers, in the sampler's order. |
 | `record SETUP SECONDS` | Freezes the settings for up to a day, and answers `ok key=KEY`. SETUP is the number from `tune`, `gain` or `status`, so that you can't record someone else's change by accident. |
 | `stop KEY` | Ends a recording early. |
+| `rfi add NAME LOW HIGH DBM` | Reports an interferer, for all clients. |
+| `rfi remove NAME` | Withdraws a report. A built-in interferer can't be removed. |
+| `rfi list` | Gives `interferer NAME sky=LOW..HIGH dbm=DBM origin=built_in`, or `origin=reported`, for each. |
 
 A frequency is in hertz, or has a unit (`Hz`, `kHz`, `MHz` or `GHz`), and must come to whole hertz. It may have a decimal point or an exponent, as in `1.42e9`. A band can be up to 96 MHz wide, in 1 to 4096 channels. Each channel must be an even number of hertz wide, so that its center is whole.
 
-A reply ends with a line that begins `ok` or `error CODE:`. The codes are `usage`, `uneven`, `no_feed`, `too_wide`, `oscillator`, `filter`, `mirror`, `overload`, `not_now`, `setup_changed` and `wrong_key`. After `unknown_command`, `too_long` or `full`, the server closes the connection.
+A reply ends with a line that begins `ok` or `error CODE:`. The codes are `usage`, `uneven`, `no_feed`, `too_wide`, `oscillator`, `filter`, `mirror`, `overload`, `not_now`, `setup_changed`, `wrong_key`, `name_taken`, `too_many` and `not_reported`. After `unknown_command`, `too_long` or `full`, the server closes the connection.
+
+## Reports
+
+NAME is 1 to 24 of `a-z`, `0-9` and `_`, and isn't `none` or another interferer's. LOW is below HIGH, which is at most 4 GHz. DBM is a whole number from -150 to -30. Up to 100 reports may stand.
+
+A report counts at once, just as a built-in interferer does. Reports may be added and removed in any state, and that never changes a setting, a lock, the setup number or a recording. Interferers are everywhere in order of low edge, and then of name.
 
 ## What's proved, and what's tested
 

@@ -78,4 +78,40 @@ test "a request with a bad count or half a route isn't guessed at" {
   expect parse("plan 1420MHz 20MHz {rest}") fails :usage(_)
 }
 
+test "a report reads exactly as it's written, up to each of its limits" {
+  name = each("a", "_", "0", "none_", "abcdefghijklmnopqrstuv_9", "wxyz012345678")
+  (low, high) = each((0, 1), (0, 4_000_000_000), (3_999_999_999, 4_000_000_000))
+  dbm = each(-150, -30)
+  expect parse("rfi add {name} {low} {high} {dbm}")
+    == :rfi_add(Interferer { name, band: Band { low, high }, dbm, origin: :reported })
+}
+
+test "any other form of rfi gets the usage" {
+  rest = each(
+    "",
+    "show",
+    "list all",
+    "remove",
+    "remove a b",
+    "add",
+    "add a 1MHz 2MHz",
+    "add a 1MHz 2MHz -90 extra",
+    "add none 1MHz 2MHz -90",
+    "add a,b 1MHz 2MHz -90",
+    "add A 1MHz 2MHz -90",
+    "add é 1MHz 2MHz -90",
+    "add abcdefghijklmnopqrstuvwxy 1MHz 2MHz -90",
+    "add a 2MHz 2MHz -90",
+    "add a 3MHz 2MHz -90",
+    "add a -1 2MHz -90",
+    "add a 0.5 2MHz -90",
+    "add a 1MHz 4000000001 -90",
+    "add a 1MHz 2MHz -29",
+    "add a 1MHz 2MHz -151",
+    "add a 1MHz 2MHz 90",
+    "add a 1MHz 2MHz -90.5",
+  )
+  expect parse("rfi {rest}") fails :usage(_)
+}
+
 expect parse([0xff]) fails :unknown_command

@@ -7,6 +7,7 @@ import ./planner { Untunable }
 import ./power
 import ./reply
 import ./slice { Uneven }
+import ./survey { ReportRefusal }
 import ./tuning { Flaw }
 import ./receiver { Receiver, Refusal, is_timed_right }
 
@@ -33,9 +34,14 @@ pub fn run(edit receiver: Receiver, request: Command, new_key: Str, now: Monoton
     receiver.recording_at(now) == running
   }
 
+  // Only an `rfi add` or an `rfi remove` that succeeds changes the list of interferers.
+  claim if fails or request is not (:rfi_add(_) | :rfi_remove(_)) {
+    receiver.survey == before.survey
+  }
+
   // When each command is refused. A recording whose time is up stands in nobody's way.
   claim succeeds == match request {
-    :feeds | :status => true
+    :feeds | :status | :rfi_list => true
     :plan(wanted) => planner.plan(wanted) succeeds
     :tune(wanted) => running is none and planner.plan(wanted) succeeds
     :gain(wanted) => running is none
@@ -49,6 +55,8 @@ pub fn run(edit receiver: Receiver, request: Command, new_key: Str, now: Monoton
     :record(number, _) =>
       running is none and before.settled_setup(now) returns setup and setup.number == number
     :stop(key) => running?.key == key
+    :rfi_add(report) => before.survey.can_add(report.name)
+    :rfi_remove(name) => before.survey.has_report(name)
   }
 
   // What each command does, and its reply.
@@ -78,6 +86,9 @@ pub fn run(edit receiver: Receiver, request: Command, new_key: Str, now: Monoton
         }
         and result == reply.recording(new_key)
       :stop(_) => receiver.recording_at(now) is none
+      :rfi_add(report) => receiver.survey.is_with(before.survey, report)
+      :rfi_remove(name) => receiver.survey.is_without(before.survey, name)
+      :rfi_list => result == reply.rfi_list(listed)
     }
   }
 
@@ -104,5 +115,14 @@ pub fn run(edit receiver: Receiver, request: Command, new_key: Str, now: Monoton
       receiver.stop(key, now)
       reply.done
     }
+    :rfi_add(report) => {
+      receiver.add_report(report)
+      reply.done
+    }
+    :rfi_remove(name) => {
+      receiver.remove_report(name)
+      reply.done
+    }
+    :rfi_list => reply.rfi_list(receiver.survey.interferers)
   }
 }

@@ -4,7 +4,7 @@ import sha256
 import ./hardware { Oscillator }
 import ./lock { Lock, earliest_lock }
 import ./power { Gains, Overload }
-import ./survey { Survey }
+import ./survey { Report, Survey }
 import ./tuning { Tuning }
 
 // The settings in force. Each change gets the next number.
@@ -48,6 +48,9 @@ pub type Receiver {
   claim every method {
     @warm_at == old @warm_at and @base_number == old @base_number
   }
+
+  // Only a report or its withdrawal changes the list of interferers.
+  claim every method except [add_report, remove_report] { @survey == old @survey }
 
   // A refused command changes nothing.
   claim every method {
@@ -215,6 +218,10 @@ pub fn Receiver.stop(edit self, key: Str, now: MonotonicTime) {
   if not sha256.constant_time_eq(recording.key, key) { fail Refusal.wrong_key }
   @recording = none
 }
+
+pub fn Receiver.add_report(edit self, report: Report) { @survey.add(report) }
+
+pub fn Receiver.remove_report(edit self, name: Str) { @survey.remove(name) }
 
 // Ends a recording whose time is up. Call it before the other methods, with the same `now`.
 pub fn Receiver.expire(edit self, now: MonotonicTime) {

@@ -10,6 +10,7 @@ import ./receiver { Receiver, Refusal, Setup, State }
 import ./route { Route }
 import ./slice { Uneven }
 import ./spectrum { Channel }
+import ./survey { ReportRefusal, max_reports }
 import ./tuning { Flaw, Tuning }
 
 pub fn error(code: Str, explanation: Str) -> Text { "error {code}: {explanation}\n" }
@@ -61,10 +62,27 @@ pub fn refused(refusal: Refusal) -> Text {
   }
 }
 
+pub fn report_refused(refusal: ReportRefusal) -> Text {
+  match refusal {
+    :name_taken => error("name_taken", "another interferer has that name")
+    :too_many => error("too_many", "{max_reports} reports stand already")
+    :not_reported => error("not_reported", "no report has that name")
+  }
+}
+
 pub fn feeds() -> Text { Feed.all.map(feed_line).join("") + done }
 
 fn feed_line(feed: Feed) -> Text {
   "feed {feed.name} pass={feed.filter.pass} reach={feed.filter.reach}\n"
+}
+
+pub fn rfi_list(interferers: [Interferer]) -> Text {
+  interferers.map(interferer_line).join("") + done
+}
+
+fn interferer_line(interferer: Interferer) -> Text {
+  Interferer { name, band, dbm, origin } = interferer
+  "interferer {name} sky={band} dbm={dbm} origin={origin.name}\n"
 }
 
 pub fn plan(tuning: Tuning, interferers: [Interferer]) -> Text {

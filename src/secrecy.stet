@@ -24,7 +24,13 @@ pub fn keeps_key_secret(
   proof_only(is_same and one.differs_only_by_key(other))
 }
 
-type Told = reply(Text) | uneven(Uneven) | untunable(Untunable) | flaw(Flaw) | refusal(Refusal)
+type Told =
+  | reply(Text)
+  | uneven(Uneven)
+  | untunable(Untunable)
+  | flaw(Flaw)
+  | refusal(Refusal)
+  | report_refusal(ReportRefusal)
 
 fn told(edit receiver: Receiver, request: Command, new_key: Str, now: MonotonicTime) -> Told {
   Told.reply(run(edit receiver, request, new_key, now)) catch e {
@@ -33,6 +39,7 @@ fn told(edit receiver: Receiver, request: Command, new_key: Str, now: MonotonicT
       Untunable(reason) => :untunable(reason)
       Flaw(flaw) => :flaw(flaw)
       Refusal(refusal) => :refusal(refusal)
+      ReportRefusal(refusal) => :report_refusal(refusal)
     }
   }
 }

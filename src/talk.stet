@@ -11,6 +11,7 @@ import ./planner { Untunable }
 import ./receiver { Receiver, Refusal }
 import ./reply
 import ./slice { Uneven, max_channels }
+import ./survey { ReportRefusal }
 import ./tuning { Flaw }
 
 pub shared port Shared = SharedState<Receiver>
@@ -90,6 +91,7 @@ fn answer(request: Command) -> Text {
       Untunable(reason) => reply.untunable(reason)
       Flaw(flaw) => reply.flawed(flaw)
       Refusal(refusal) => reply.refused(refusal)
+      ReportRefusal(refusal) => reply.report_refused(refusal)
     }
   }
 }
