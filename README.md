@@ -47,6 +47,8 @@ The hardware's figures are invented, loosely after the Karoo's telescopes, and s
 
 A mixer makes the `sum` (input + oscillator) and the difference, which is `low_side` (input − oscillator) or `high_side` (oscillator − input, which flips the band). A mirror is any other sky that reaches your channels by the products that you didn't want.
 
+Settings are clean if all of your band passes and no mirror does. Of those, `plan` and `tune` choose the feed, lo1 and mix1 whose `if1_dbm` would be lowest at gains 0 0, in whole dBm. Ties go to the band that's best centered in if1, then an unflipped band, the lower feed and the lower lo1. The second mixer centers the band in if2.
+
 ## The built-in interferers
 
 The power is at the feed, spread evenly over the band. A test holds the program to this table.

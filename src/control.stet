@@ -42,8 +42,8 @@ pub fn run(edit receiver: Receiver, request: Command, new_key: Str, now: Monoton
   // When each command is refused. A recording whose time is up stands in nobody's way.
   claim succeeds == match request {
     :feeds | :status | :rfi_list => true
-    :plan(wanted) => planner.plan(wanted) succeeds
-    :tune(wanted) => running is none and planner.plan(wanted) succeeds
+    :plan(wanted) => planner.plan(wanted, listed) succeeds
+    :tune(wanted) => running is none and planner.plan(wanted, listed) succeeds
     :gain(wanted) => running is none
       and before.setup is some(setup)
       and power.overload(
@@ -63,9 +63,9 @@ pub fn run(edit receiver: Receiver, request: Command, new_key: Str, now: Monoton
   claim if succeeds {
     match request {
       :feeds => true
-      :plan(wanted) => result == reply.plan(planner.plan(wanted), listed)
+      :plan(wanted) => result == reply.plan(planner.plan(wanted, listed), listed)
       :tune(wanted) => receiver.setup is some(setup)
-        and setup.tuning == planner.plan(wanted)
+        and setup.tuning == planner.plan(wanted, listed)
         and setup.gains == power.choose_gains(setup.tuning.route, listed)
         and is_timed_right(setup.first, before.setup?.first, max(now, before.warm_at))
         and is_timed_right(setup.second, before.setup?.second, max(now, before.warm_at))
@@ -95,9 +95,10 @@ pub fn run(edit receiver: Receiver, request: Command, new_key: Str, now: Monoton
   receiver.expire(now)
   match request {
     :feeds => reply.feeds()
-    :plan(wanted) => reply.plan(planner.plan(wanted), receiver.survey.interferers)
+    :plan(wanted) =>
+      reply.plan(planner.plan(wanted, receiver.survey.interferers), receiver.survey.interferers)
     :tune(wanted) => {
-      receiver.tune(planner.plan(wanted), now)
+      receiver.tune(planner.plan(wanted, receiver.survey.interferers), now)
       reply.status(receiver, now)
     }
     :gain(wanted) => {

@@ -3,6 +3,7 @@
 import tasks
 import server/scenarios { checkpoint, close, send_sigterm, wait, write_bytes }
 import ./band { Hz, mhz }
+import ./interference { built_in }
 import ./planner { Request }
 import ./slice { ChannelCount }
 
@@ -70,6 +71,30 @@ test "a plan shows where interference will land in a flipped band" with scenario
       rfi iridium sky=1616000000..1620000000 if2=54000000..58000000 channels=0..1
       ok
       """
+  })
+}
+
+test "tunes around Iridium, unless it's given settings or can't" with scenarios {
+  with_server(() => {
+    expect ask("a", "tune 1666MHz 4MHz 4").starts_with("""
+      band sky=1664000000..1668000000 feed=l
+      stage1 lo1=2110000000 mix1=high_side if1=442000000..446000000
+      stage2 lo2=380000000 mix2=low_side if2=62000000..66000000
+      output channels=4 width=1000000 flipped=true
+      gain db1=30 db2=17 if1_dbm=-22 if2_dbm=-12
+      ok
+      """)
+
+    given = ask("a", "tune 1666MHz 4MHz 4 l 2070MHz high_side 340MHz low_side")
+    expect given.contains(" lo1=2070000000 ") and given.contains(" db1=2 ")
+
+    expect ask("a", "tune 1612.231MHz 32MHz 8").starts_with("""
+      band sky=1596231000..1628231000 feed=l
+      stage1 lo1=2010000000 mix1=high_side if1=381769000..413769000
+      stage2 lo2=333769000 mix2=low_side if2=48000000..80000000
+      output channels=8 width=4000000 flipped=true
+      gain db1=2 db2=17 if1_dbm=-22 if2_dbm=-12
+      """)
   })
 }
 
@@ -166,14 +191,17 @@ test "a band that can be tuned is told a width that works, in any number of chan
 }
 
 fn can_tune(center: Hz, width: Hz, channels: ChannelCount) -> Bool {
-  _ = planner.plan(Request { center, width, channels, route: none }) catch _ { return false }
+  _ = planner.plan(Request { center, width, channels, route: none }, built_in) catch _ {
+    return false
+  }
+
   true
 }
 
 test "a tuning warms up and locks, and every client sees it" with scenarios {
   with_server(() => {
     settings = ask("a", "plan 1660MHz 20MHz 8").trim_suffix("ok")
-      + "gain db1=2 db2=17 if1_dbm=-22 if2_dbm=-12\n"
+      + "gain db1=29 db2=18 if1_dbm=-22 if2_dbm=-12\n"
     expect ask("a", "tune 1660MHz 20MHz 8")
       .starts_with("{settings}ok setup=1 state=warming ms_left=29")
     wait(30s)
@@ -450,6 +478,28 @@ test "every client sees the reports, in order of low edge and then of name" with
 
     for name in ["camera", "beacon"] { expect ask("b", "rfi remove {name}") == "ok" }
     expect ask("a", "rfi list") == before
+  })
+}
+
+test "a report counts in the settings, the gains, the rfi lines and the channels" with scenarios {
+  with_server(() => {
+    report("camera 1665MHz 1666000001 -100")
+    report("beacon 1665MHz 1666MHz -110")
+    tuned = ask("a", "tune 1666MHz 4MHz 4")
+    expect tuned.contains(" lo1=2100000000 mix1=high_side ") and tuned.contains(" db1=23 db2=17 ")
+    expect tuned.lines().filter(line => line.starts_with("rfi ")) == [
+      "rfi beacon sky=1665000000..1666000000 if2=64000000..65000000 channels=2..2",
+      "rfi camera sky=1665000000..1666000001 if2=63999999..65000000 channels=1..2",
+    ]
+
+    expect ask("a", "wait") == "ok setup=1"
+    expect ask("a", "spectrum") == """
+      channel 0 sky=1667500000 dbm=-39.6 rfi=none
+      channel 1 sky=1666500000 dbm=-39.6 rfi=camera
+      channel 2 sky=1665500000 dbm=-13.6 rfi=beacon,camera
+      channel 3 sky=1664500000 dbm=-39.6 rfi=none
+      ok setup=1
+      """
   })
 }
 

@@ -1,19 +1,22 @@
 // Chooses a feed and oscillator settings for a slice. It only proposes: Tuning.new decides.
 import ./band { Band, Hz }
 import ./hardware { Feed, Oscillator, first_filter, second_filter }
+import ./interference { Interferer }
 import ./mixer { Conversion, Mixer }
 import ./physics { Signal }
+import ./power
 import ./route { Route }
 import ./slice { ChannelCount, Slice }
 import ./tuning { Tuning, is_clean }
 
-// Why no settings will do. `mirror` holds the one that the preferred settings would let through.
+// Why no settings will do. `mirror` holds the one that the best centered settings would let
+// through.
 pub type Untunable = no_feed | too_wide | mirror(Band)
 
 // What an astronomer asks for. Without a route, the planner chooses one.
 pub data Request { center: Hz, width: Hz, channels: ChannelCount, route: Route? }
 
-pub fn plan(request: Request) -> Tuning {
+pub fn plan(request: Request, interferers: [Interferer]) -> Tuning {
   // The tuning is for exactly what was asked.
   claim if succeeds {
     result.slice.center == request.center
@@ -22,6 +25,15 @@ pub fn plan(request: Request) -> Tuning {
   }
 
   claim if succeeds and request.route is some(route) { result.route == route }
+
+  // When it chooses, no clean setting is quieter, even among those that it doesn't try.
+  claim if succeeds and request.route is none {
+    every route: Route {
+      if is_clean(result.slice, route) {
+        loudness(result.route, interferers) <= loudness(route, interferers)
+      }
+    }
+  }
 
   // A slice is only refused if the settings given aren't clean, or else if none at all are.
   claim if fails and Slice(request.center, request.width, request.channels) returns slice {
@@ -33,10 +45,10 @@ pub fn plan(request: Request) -> Tuning {
   }
 
   slice = Slice(request.center, request.width, request.channels)
-  if request.route is some(route) { Tuning(slice, route) } else { choose(slice) }
+  if request.route is some(route) { Tuning(slice, route) } else { choose(slice, interferers) }
 }
 
-fn choose(slice: Slice) -> Tuning {
+fn choose(slice: Slice, interferers: [Interferer]) -> Tuning {
   claim if succeeds { result.slice == slice }
 
   // It only gives up if no settings would do, including those that it doesn't try.
@@ -44,41 +56,86 @@ fn choose(slice: Slice) -> Tuning {
     every route: Route { not is_clean(slice, route) }
   }
 
+  candidates = clean_tunings(slice)
+  candidates.min_by(tuning => rank(tuning, interferers)) else panic("there is a clean tuning")
+}
+
+// The lowest is chosen.
+fn rank(tuning: Tuning, interferers: [Interferer]) -> (Int, Int, Bool, Int, Int) {
+  Route { feed, first, .. } = tuning.route
+  (
+    loudness(tuning.route, interferers),
+    off_center(tuning.slice, first),
+    first.flips(),
+    Int(feed),
+    first.oscillator,
+  )
+}
+
+fn loudness(route: Route, interferers: [Interferer]) -> Int {
+  power.first_level(route.feed, route.first.oscillator, interferers)
+}
+
+fn off_center(slice: Slice, first: Mixer) -> Int {
+  (first.output(slice.center) - first_filter.pass.middle()).abs()
+}
+
+// A tuning for each feed and first mixer that can be clean. It fails if there are none.
+fn clean_tunings(slice: Slice) -> List<Tuning> {
+  claim if succeeds {
+    not result.is_empty() and every tuning in result { tuning.slice == slice }
+  }
+
+  claim every route: Route {
+    if is_clean(slice, route) {
+      succeeds and has_first_stage(result, route.feed, route.first)
+    }
+  }
+
   feeds = Feed.all.filter(feed => feed.filter.pass.covers(slice.band()))
   if feeds.is_empty() { fail Untunable.no_feed }
 
-  var reason = Untunable.too_wide
+  var tunings = List<Tuning>(), reason = Untunable.too_wide
   firsts = first_mixers(slice)
   for at, first in firsts {
     invariant every tried in firsts[..at] {
-      every feed in feeds {
-        not is_clean(slice, Route { feed, first: tried, second: second_mixer(slice, tried) })
-      }
+      every feed in feeds { is_kept_if_clean(tunings, slice, feed, tried) }
     }
 
     for next, feed in feeds {
-      invariant every tried in feeds[..next] {
-        not is_clean(slice, Route { feed: tried, first, second: second_mixer(slice, first) })
-      }
+      invariant every tried in feeds[..next] { is_kept_if_clean(tunings, slice, tried, first) }
 
-      return Tuning(slice, Route { feed, first, second: second_mixer(slice, first) }) catch flaw {
+      tuning = Tuning(slice, Route { feed, first, second: second_mixer(slice, first) }) catch flaw {
         if flaw is :mirror(mirror) and reason is :too_wide { reason = :mirror(mirror) }
         continue
       }
+
+      tunings.push(tuning)
     }
   }
 
   prove every route: Route {
-    if is_clean(slice, route) { false }
+    if is_clean(slice, route) { has_first_stage(tunings, route.feed, route.first) }
   } by {
     second_mixer_will_do(slice, route)
   }
 
-  fail reason
+  if tunings.is_empty() { fail reason }
+  tunings
+}
+
+spec fn is_kept_if_clean(tunings: [Tuning], slice: Slice, feed: Feed, first: Mixer) -> Bool {
+  not is_clean(slice, Route { feed, first, second: second_mixer(slice, first) })
+    or has_first_stage(tunings, feed, first)
+}
+
+spec fn has_first_stage(tunings: [Tuning], feed: Feed, first: Mixer) -> Bool {
+  any tuning in tunings { tuning.route.feed == feed and tuning.route.first == first }
 }
 
 // Every setting that puts the slice inside the first filter, with the best centered first. The
-// others matter because moving off center can push a mirror out of the feed.
+// others matter because moving off center can push a mirror out of the feed, or an interferer out
+// of the filter.
 fn first_mixers(slice: Slice) -> List<Mixer> {
   claim every mixer: Mixer {
     if fits_first_filter(slice, mixer) { result.has(mixer) }

@@ -1,7 +1,8 @@
 // How strong the signal is along the chain, and the gains that keep it in range.
 import ./band { Band }
 import ./hardware {
-  Amplifier, Gain, feed_gain, first_filter, max_gain, mixer_loss, noise_dbm_per_hz, second_filter,
+  Amplifier, Feed, Gain, feed_gain, first_filter, max_gain, mixer_loss, noise_dbm_per_hz,
+  second_filter,
 }
 import ./interference { Interferer }
 import ./mixer { Conversion, Mixer }
@@ -41,19 +42,26 @@ fn whole_dbm_in(bands: [Band], interferers: [Interferer]) -> Int {
 
 // An amplifier carries all that its filter lets in, by any route, and not only the slice.
 pub fn levels(route: Route, gains: Gains, interferers: [Interferer]) -> Levels {
-  var past_first = List<Band>(), past_second = List<Band>()
+  var past_second = List<Band>()
   for first in Conversion.all {
-    mixer = Mixer { ..route.first, conversion: first }
-    past_first.push(mixer.input_band(first_filter.reach).overlap(route.feed.filter.reach))
     for second in Conversion.all {
       if route.via(first, second).source(second_filter.reach) is some(sky) { past_second.push(sky) }
     }
   }
 
   Levels {
-    first: whole_dbm_in(past_first, interferers) + feed_gain - mixer_loss + gains.first,
+    first: first_level(route.feed, route.first.oscillator, interferers) + gains.first,
     second: whole_dbm_in(past_second, interferers) + gains.overall(),
   }
+}
+
+// The first amplifier's level at no gain, which no other setting affects.
+pub fn first_level(feed: Feed, oscillator: Int, interferers: [Interferer]) -> Int {
+  past_first = Conversion.all.map(
+    conversion => Mixer { oscillator, conversion }.input_band(first_filter.reach)
+      .overlap(feed.filter.reach)
+  )
+  whole_dbm_in(past_first, interferers) + feed_gain - mixer_loss
 }
 
 // From the feed to the sampler, in dB.

@@ -1,5 +1,4 @@
 import ./band { mhz }
-import ./hardware { Feed }
 import ./helpers { milliwatts_above, route_in_mhz }
 import ./interference { built_in }
 import ./planner { Request }
@@ -64,7 +63,10 @@ test "each stage may reach its limit, and no more" {
 test "chosen gains leave the headroom all across the sky" {
   var tuned = 0
   for center in 51 * mhz..3500 * mhz by mhz {
-    tuning = planner.plan(Request { center, width: 2 * mhz, channels: 1, route: none }) catch _ {
+    tuning = planner.plan(
+      Request { center, width: 2 * mhz, channels: 1, route: none },
+      built_in,
+    ) catch _ {
       continue
     }
 
