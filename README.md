@@ -105,6 +105,12 @@ NAME is 1 to 24 of `a-z`, `0-9` and `_`, and isn't `none` or another interferer'
 
 A report counts at once, just as a built-in interferer does. Reports may be added and removed in any state, and that never changes a setting, a lock, the setup number or a recording. Interferers are everywhere in order of low edge, and then of name.
 
+## Overload
+
+A stage is overloaded if `if1_dbm` is over -10, or `if2_dbm` is over 0. Any other refusal comes before `overload`.
+- `plan` and `tune` get `overload` if the settings that you give, or else all clean ones, overload a stage even at gains 0 0. So does `gain auto`, if the settings in force do, and `gain DB1 DB2` if those gains would.
+- A report can overload the setup in force. Then `spectrum` and `record` get `overload`, and the `ok` line of `status` ends with `overloaded=true`. The state and `wait` are unaffected, and a recording goes on. Lower gains, another tuning or withdrawing the report can clear it.
+
 ## What's proved, and what's tested
 
 Proved, for ideal mixers and filters as src/physics.stet describes them. The numbers are those of the rules in NOTES.md.

@@ -4,7 +4,7 @@ part secrecy
 
 import ./command { Command }
 import ./planner { Untunable }
-import ./power
+import ./power { no_gain }
 import ./reply
 import ./slice { Uneven }
 import ./survey { ReportRefusal }
@@ -42,18 +42,21 @@ pub fn run(edit receiver: Receiver, request: Command, new_key: Str, now: Monoton
   // When each command is refused. A recording whose time is up stands in nobody's way.
   claim succeeds == match request {
     :feeds | :status | :rfi_list => true
-    :plan(wanted) => planner.plan(wanted, listed) succeeds
-    :tune(wanted) => running is none and planner.plan(wanted, listed) succeeds
+    :plan(wanted) =>
+      planner.plan(wanted, listed) returns tuning and before.can_take(tuning, no_gain)
+    :tune(wanted) => running is none
+      and planner.plan(wanted, listed) returns tuning
+      and before.can_take(tuning, no_gain)
     :gain(wanted) => running is none
       and before.setup is some(setup)
-      and power.overload(
-        setup.tuning.route,
-        wanted else power.choose_gains(setup.tuning.route, listed),
-        listed,
-      ) is none
-    :wait | :spectrum => before.settled_setup(now) succeeds
-    :record(number, _) =>
-      running is none and before.settled_setup(now) returns setup and setup.number == number
+      and before.can_take(setup.tuning, wanted else power.choose_gains(setup.tuning.route, listed))
+    :wait => before.settled_setup(now) succeeds
+    :spectrum =>
+      before.settled_setup(now) returns setup and before.can_take(setup.tuning, setup.gains)
+    :record(number, _) => running is none
+      and before.settled_setup(now) returns setup
+      and setup.number == number
+      and before.can_take(setup.tuning, setup.gains)
     :stop(key) => running?.key == key
     :rfi_add(report) => before.survey.can_add(report.name)
     :rfi_remove(name) => before.survey.has_report(name)
@@ -95,8 +98,11 @@ pub fn run(edit receiver: Receiver, request: Command, new_key: Str, now: Monoton
   receiver.expire(now)
   match request {
     :feeds => reply.feeds()
-    :plan(wanted) =>
-      reply.plan(planner.plan(wanted, receiver.survey.interferers), receiver.survey.interferers)
+    :plan(wanted) => {
+      tuning = planner.plan(wanted, receiver.survey.interferers)
+      receiver.refuse_overload(tuning, no_gain)
+      reply.plan(tuning, receiver.survey.interferers)
+    }
     :tune(wanted) => {
       receiver.tune(planner.plan(wanted, receiver.survey.interferers), now)
       reply.status(receiver, now)
@@ -107,7 +113,7 @@ pub fn run(edit receiver: Receiver, request: Command, new_key: Str, now: Monoton
     }
     :status => reply.status(receiver, now)
     :wait => reply.settled(receiver.settled_setup(now))
-    :spectrum => reply.channels(receiver.settled_setup(now), receiver.survey.interferers)
+    :spectrum => reply.channels(receiver.trusted_setup(now), receiver.survey.interferers)
     :record(setup, seconds) => {
       receiver.record(setup, seconds, new_key, now)
       reply.recording(new_key)

@@ -560,6 +560,135 @@ test "when reports race for a name or for the last place, just one wins" with sc
   })
 }
 
+const fence: Text = "fence 1470MHz 1471MHz -50"
+
+fn overloaded_at(dbm: Int) -> Text {
+  "error overload: the second mixer would get {dbm} dBm, and can take -10"
+}
+
+test "a report overloads the setup in force, until another tuning avoids it" with scenarios {
+  with_server(() => {
+    settings = ask("a", "tune 1420MHz 4MHz 4").cut_text(" if1_dbm").0
+    expect settings.contains(" lo1=1020000000 ") and settings.ends_with("gain db1=29 db2=17")
+    expect ask("a", "wait") == "ok setup=1"
+
+    report(fence)
+    status = "{settings} if1_dbm=33 if2_dbm=43\nok setup=1 state=ready overloaded=true"
+    expect ask("a", "status") == status
+    expect ask("a", "wait") == "ok setup=1"
+    for line in ["spectrum", "record 1 60"] { expect ask("a", line) == overloaded_at(33) }
+    given = "1420MHz 4MHz 4 l 1020MHz low_side 336MHz low_side"
+    for line in ["gain auto", "gain 0 0", "plan {given}", "tune {given}"] {
+      expect ask("a", line) == overloaded_at(4)
+    }
+
+    expect ask("a", "record 2 60").starts_with("error setup_changed")
+    expect ask("a", "status") == status
+
+    tuned = ask("a", "tune 1420MHz 4MHz 4")
+    expect tuned.contains(" lo1=1000000000 mix1=low_side ") and tuned.contains(" lo2=356000000 ")
+    expect tuned.ends_with(
+      "gain db1=29 db2=17 if1_dbm=-22 if2_dbm=-12\nok setup=2 state=locking ms_left=520"
+    )
+    expect ask("a", "wait") == "ok setup=2"
+    expect outcome("a", "spectrum") == "ok setup=2"
+  })
+}
+
+test "a band is refused once it overloads every clean setting" with scenarios {
+  with_server(() => {
+    report("x 1420MHz 1421MHz -64")
+    tuned = ask("a", "tune 1420MHz 4MHz 4")
+    expect tuned.contains(" lo1=1020000000 ")
+    expect tuned.contains("gain db1=0 db2=5 if1_dbm=-10 if2_dbm=-12\n")
+
+    withdraw("x")
+    report("x 1420MHz 1421MHz -63")
+    for verb in ["plan", "tune"] {
+      expect ask("a", "{verb} 1420MHz 4MHz 4") == overloaded_at(-9)
+    }
+
+    expect setup_in(ask("a", "status")) == "1"
+  })
+}
+
+test "a recording goes on through reports and an overload" with scenarios {
+  with_server(() => {
+    tune_and_wait("1420MHz 4MHz 4")
+    key = key_in(ask("a", "record 1 600"))
+    report("x 1420MHz 1421MHz -95")
+    expect ask("a", "spectrum").lines()[2] == "channel 2 sky=1420500000 dbm=-3.0 rfi=x"
+
+    report(fence)
+    expect ask("a", "spectrum") == overloaded_at(33)
+    status = ask("a", "status")
+    expect status.contains(" db1=29 db2=17 ") and status.contains("\nok setup=1 state=recording ")
+    expect status.ends_with(" overloaded=true")
+
+    for name in ["x", "fence"] { withdraw(name) }
+    expect ask("a", "spectrum").lines()[2] == "channel 2 sky=1420500000 dbm=-33.6 rfi=none"
+    expect ask("a", "stop {key}") == "ok"
+  })
+}
+
+test "lower gains clear an overload, even one of the sampler alone" with scenarios {
+  with_server(() => {
+    tune_and_wait("1420MHz 4MHz 4")
+    expect outcome("a", "gain 29 29") == "ok setup=2 state=ready"
+    report("x 1420MHz 1421MHz -105")
+    expect outcome("a", "status") == "ok setup=2 state=ready overloaded=true"
+    for line in ["spectrum", "record 2 60"] {
+      expect ask("a", line) == "error overload: the sampler would get 3 dBm, and can take 0"
+    }
+
+    expect outcome("a", "gain {each("29 26", "auto")}") == "ok setup=3 state=ready"
+    expect outcome("a", "spectrum") == "ok setup=3"
+  })
+}
+
+test "every older refusal comes before an overload" with scenarios {
+  with_server(() => {
+    everywhere = "x 0 4GHz -30"
+    expect outcome("a", "tune 1420MHz 4MHz 4").starts_with("ok")
+    report(everywhere)
+    for (request, reason) in refused_requests {
+      for verb in ["plan", "tune"] { expect ask("a", "{verb} {request}") == "error {reason}" }
+    }
+
+    expect ask("a", "status").ends_with(" overloaded=true")
+    for line in ["spectrum", "record 1 60"] {
+      expect ask("a", line).starts_with("error not_now: state=warming")
+    }
+
+    withdraw("x")
+    expect ask("a", "wait") == "ok setup=1"
+    key = key_in(ask("a", "record 1 600"))
+    report(everywhere)
+    for line in ["tune 1420MHz 4MHz 4", "gain auto", "record 1 60"] {
+      expect ask("a", line).starts_with("error not_now: state=recording")
+    }
+
+    expect ask("a", "tune 2620MHz 20MHz 1").starts_with("error mirror")
+    expect ask("a", "plan 1420MHz 4MHz 4").starts_with("error overload")
+    expect ask("a", "stop {key}") == "ok"
+  })
+}
+
+test "a spectrum that races a loud report is from before it, or is refused" with scenarios {
+  with_server(() => {
+    tune_and_wait("1420MHz 4MHz 4")
+    quiet = ask("a", "spectrum")
+    lines = ["spectrum", "rfi add x 1420MHz 1421MHz -50", "record 1 60"]
+    answers = simulate(only: [], () => tasks.map_index(3, i => ask("client-{i}", lines[i])))
+    expect answers[0] == quiet or answers[0] == overloaded_at(33)
+    expect answers[1] == "ok"
+
+    state = if answers[2] == overloaded_at(33) { "ready" } else { "recording" }
+    status = outcome("a", "status")
+    expect status.starts_with("ok setup=1 state={state} ") and status.ends_with(" overloaded=true")
+  })
+}
+
 test "a line that isn't a command closes the connection" with scenarios {
   with_server(() => {
     answer = write_bytes("a", "{each("HELO dish", "")}\nfeeds\n", 1s)

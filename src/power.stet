@@ -14,6 +14,8 @@ const headroom = 12
 // The gain after each mixer.
 pub data Gains { first: Gain, second: Gain }
 
+pub const no_gain: Gains = Gains { first: 0, second: 0 }
+
 // The total power that leaves each amplifier, in dBm, rounded up.
 pub data Levels { first: Int, second: Int }
 
@@ -74,7 +76,7 @@ pub fn sampled_dbm(sky: Band, gains: Gains, interferers: [Interferer]) -> F64 {
 
 // As much gain as the headroom allows, as early as possible, where it best outweighs later noise.
 pub fn choose_gains(route: Route, interferers: [Interferer]) -> Gains {
-  bare = levels(route, Gains { first: 0, second: 0 }, interferers)
+  bare = levels(route, no_gain, interferers)
   first = most_gain(:first, bare.first)
   Gains { first, second: most_gain(:second, bare.second + first) }
 }

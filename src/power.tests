@@ -1,5 +1,5 @@
 import ./band { mhz }
-import ./helpers { milliwatts_above, route_in_mhz }
+import ./helpers { milliwatts_above, report_in_mhz, route_in_mhz }
 import ./interference { built_in }
 import ./planner { Request }
 
@@ -82,9 +82,33 @@ test "chosen gains leave the headroom all across the sky" {
   expect tuned > 3000
 }
 
-// So there are safe gains for any route that a client gives.
+// So until something is reported, there are safe gains for any route that a client gives.
 test "the whole sky by all nine routes overloads nothing at no gain" {
   everything = whole_dbm_in([Band.in_mhz(0, 4000); 9], built_in)
   expect everything + feed_gain - mixer_loss <= Amplifier.first.limit_dbm
   expect everything + Gains { first: 0, second: 0 }.overall() <= Amplifier.second.limit_dbm
+}
+
+// So the quietest setting is only overloaded if they all are, and a tuning starts within the
+// limits.
+test "if the first stage can take a report at no gain, the chosen gains overload neither" {
+  feed = each(Feed.all)
+  lo2 = each(250, 336, 400, 464, 550)
+  for lo1 in 100..=4000 by 50 {
+    for conversion in Conversion.all {
+      route = route_in_mhz(
+        feed,
+        (lo1, conversion),
+        (lo2, if lo2 <= 400 { :low_side } else { :high_side }),
+      )
+      sky = route.source(second_filter.reach) else continue
+      for dbm in -150..=-30 {
+        interferers = built_in + [report_in_mhz(sky.low / mhz, sky.low / mhz + 1, dbm)]
+        can_take = levels(route, no_gain, interferers).first <= -10
+        for gains in [no_gain, choose_gains(route, interferers)] {
+          expect (overload(route, gains, interferers) is none) == can_take
+        }
+      }
+    }
+  }
 }

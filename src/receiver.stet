@@ -3,7 +3,7 @@
 import sha256
 import ./hardware { Oscillator }
 import ./lock { Lock, earliest_lock }
-import ./power { Gains, Overload }
+import ./power { Gains, Overload, no_gain }
 import ./survey { Report, Survey }
 import ./tuning { Tuning }
 
@@ -110,7 +110,7 @@ pub fn Receiver.state(self, now: MonotonicTime) -> State {
   if now < setup.locked_at() { :locking(setup.locked_at() - now) } else { :ready }
 }
 
-// The setup, if the receiver's output can be trusted.
+// The setup, once the receiver is warm and locked.
 pub fn Receiver.settled_setup(self, now: MonotonicTime) -> Setup {
   claim succeeds
     == (@setup is some(setup)
@@ -123,9 +123,36 @@ pub fn Receiver.settled_setup(self, now: MonotonicTime) -> Setup {
   fail Refusal.not_now(@state(now))
 }
 
+// A report can overload the setup in force, since it never changes the gains.
+pub fn Receiver.overload(self) -> Overload? {
+  setup = try @setup
+  power.overload(setup.tuning.route, setup.gains, @survey.interferers)
+}
+
+// The setup, if the receiver's output can be trusted.
+pub fn Receiver.trusted_setup(self, now: MonotonicTime) -> Setup {
+  setup = @settled_setup(now)
+  @refuse_overload(setup.tuning, setup.gains)
+  setup
+}
+
+pub fn Receiver.refuse_overload(self, tuning: Tuning, gains: Gains) {
+  claim succeeds == @can_take(tuning, gains)
+
+  if power.overload(tuning.route, gains, @survey.interferers) is some(overload) {
+    fail Refusal.overload(overload)
+  }
+}
+
+// Neither stage would be overloaded. This mustn't share power.overload, which it checks.
+pub spec fn Receiver.can_take(self, tuning: Tuning, gains: Gains) -> Bool {
+  levels = power.levels(tuning.route, gains, @survey.interferers)
+  levels.first <= -10 and levels.second <= 0
+}
+
 // A cold receiver takes a tuning too, and starts to lock once it's warm.
 pub fn Receiver.tune(edit self, tuning: Tuning, now: MonotonicTime) {
-  claim succeeds == (old @recording is none)
+  claim succeeds == ((old @recording) is none and @can_take(tuning, no_gain))
   claim if succeeds { @setup?.tuning == tuning }
   claim if succeeds {
     @setup?.gains == power.choose_gains(tuning.route, @survey.interferers)
@@ -138,6 +165,7 @@ pub fn Receiver.tune(edit self, tuning: Tuning, now: MonotonicTime) {
   }
 
   if @recording is not none { fail Refusal.not_now(@state(now)) }
+  @refuse_overload(tuning, no_gain)
   start = max(now, @warm_at)
   @setup = Setup {
     number: (@setup?.number else @base_number) + 1,
@@ -169,7 +197,7 @@ pub fn Receiver.set_gains(edit self, wanted: Gains?, now: MonotonicTime) {
   // Any gains that overload nothing are taken as they are, once it's tuned and not recording.
   claim if (old @recording) is none and (old @setup) is some(was) {
     asked = wanted else power.choose_gains(was.tuning.route, @survey.interferers)
-    succeeds == (power.overload(was.tuning.route, asked, @survey.interferers) is none)
+    succeeds == @can_take(was.tuning, asked)
       and if succeeds { @setup?.gains == asked and @setup?.number == was.number + 1 }
   } else {
     fails
@@ -178,10 +206,7 @@ pub fn Receiver.set_gains(edit self, wanted: Gains?, now: MonotonicTime) {
   if @recording is not none { fail Refusal.not_now(@state(now)) }
   setup = @setup else fail Refusal.not_now(:untuned)
   gains = wanted else power.choose_gains(setup.tuning.route, @survey.interferers)
-  if power.overload(setup.tuning.route, gains, @survey.interferers) is some(overload) {
-    fail Refusal.overload(overload)
-  }
-
+  @refuse_overload(setup.tuning, gains)
   @setup = Setup { ..setup, number: setup.number + 1, gains }
 }
 
@@ -197,6 +222,7 @@ pub fn Receiver.record(
     == ((old @recording) is none
       and @setup is some(setup)
       and setup.number == number
+      and @can_take(setup.tuning, setup.gains)
       and now >= @warm_at
       and now >= setup.first.at
       and now >= setup.second.at)
@@ -205,8 +231,9 @@ pub fn Receiver.record(
   }
 
   if @recording is not none { fail Refusal.not_now(@state(now)) }
-  current = @settled_setup(now).number
-  if current != number { fail Refusal.setup_changed(current) }
+  current = @settled_setup(now)
+  if current.number != number { fail Refusal.setup_changed(current.number) }
+  @refuse_overload(current.tuning, current.gains)
   @recording = Recording { key, ends_at: now + seconds * 1s }
 }
 

@@ -97,15 +97,17 @@ pub fn status(receiver: Receiver, now: MonotonicTime) -> Text {
       == settings_lines(setup.tuning)
         + gain_line(setup, receiver.survey.interferers)
         + rfi_lines(setup.tuning, receiver.survey.interferers)
-        + "ok setup={setup.number} {state_fields(receiver.state(now))}\n"
+        + "ok setup={setup.number} {state_fields(receiver.state(now))}"
+        + if receiver.can_take(setup.tuning, setup.gains) { "\n" } else { " overloaded=true\n" }
   }
 
   state = state_fields(receiver.state(now))
   setup = receiver.setup else return "ok {state}\n"
+  warning = if receiver.overload() is none { "" } else { " overloaded=true" }
   settings_lines(setup.tuning)
     + gain_line(setup, receiver.survey.interferers)
     + landing_lines(setup.tuning, receiver.survey.interferers)
-    + "ok setup={setup.number} {state}\n"
+    + "ok setup={setup.number} {state}{warning}\n"
 }
 
 pub fn settled(setup: Setup) -> Text { "ok setup={setup.number}\n" }
