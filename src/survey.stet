@@ -24,15 +24,14 @@ pub fn Survey.new() -> Survey {
   Survey { interferers: built_in }
 }
 
+pub fn Survey.report_count(self) -> Int { @interferers.count(listed => listed.origin is :reported) }
+
 pub fn Survey.add(edit self, report: Report) {
   claim succeeds == (old self).can_add(report.name)
   claim if succeeds { @is_with(old self, report) } else { self == old self }
 
   if @interferers.any(listed => listed.name == report.name) { fail ReportRefusal.name_taken }
-  if @interferers.count(listed => listed.origin is :reported) >= max_reports {
-    fail ReportRefusal.too_many
-  }
-
+  if @report_count() >= max_reports { fail ReportRefusal.too_many }
   @interferers.push(report)
   @interferers.sort_by(listed => (listed.band.low, listed.name[..]))
 }

@@ -5,27 +5,30 @@ import net
 import shared_state { SharedState }
 import tasks
 import server/listener
-import ./command { Command }
+import ./command { Command, max_name_size }
 import ./control
 import ./planner { Untunable }
 import ./receiver { Receiver, Refusal }
 import ./reply
 import ./slice { Uneven, max_channels }
-import ./survey { ReportRefusal }
+import ./survey { ReportRefusal, max_reports }
 import ./tuning { Flaw }
 
 pub shared port Shared = SharedState<Receiver>
 
 const max_line_size = 1024
 
-// A channel's line has under 80 bytes, and the text is copied as it grows.
-const spectrum_memory = 3 * 80 * max_channels
+// A channel's line has under 80 bytes besides the reports that it names, and the text is copied as
+// it grows.
+fn spectrum_memory(reports: Int) -> Int { 3 * (80 + reports * (max_name_size + 1)) * max_channels }
 
+// Reports can make a spectrum 30 times as large. That's rare, so such a spectrum waits for its
+// memory, and doesn't count toward how many clients fit.
 pub const options: listener.Options = listener.Options {
   files_per_connection: 0,
-  memory_per_connection: spectrum_memory,
+  memory_per_connection: spectrum_memory(reports: 0),
   shutdown_timeout: 4s,
-  limits: tasks.Limits { cpu: :per_slice(10s), memory: 2 << 20 },
+  limits: tasks.Limits { cpu: :per_slice(10s), memory: spectrum_memory(max_reports) + (1 << 20) },
 }
 
 pub fn handle_connection(edit connection: listener.Connection) {
@@ -51,7 +54,7 @@ pub fn handle_connection(edit connection: listener.Connection) {
     }
 
     if request is :wait { wait_until_settled(edit connection) }
-    if request is :spectrum { connection.reserve_memory(spectrum_memory) }
+    if request is :spectrum { reserve_for_spectrum(edit connection) }
     connection.send(answer(request))
   }
 }
@@ -63,6 +66,19 @@ fn wait_until_settled(edit connection: listener.Connection) {
   while Clock.monotonic() < deadline and not listener.is_draining() {
     if tasks.sleep(min(deadline - Clock.monotonic(), 250ms)) is not :woke { return }
   }
+}
+
+// More may be reported while it waits for memory, so it counts them again afterward.
+fn reserve_for_spectrum(edit connection: listener.Connection) {
+  loop {
+    reports = report_count()
+    connection.reserve_memory(spectrum_memory(reports))
+    if report_count() <= reports { return }
+  }
+}
+
+fn report_count() -> Int {
+  shared_state.read(Shared, state => state.survey.report_count())
 }
 
 fn answer(request: Command) -> Text {

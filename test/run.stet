@@ -12,7 +12,7 @@ fn ask(port: net.Port, command: Str) -> List<Text> {
   var connection = listener.wrap_outgoing(socket.id(), 30s), lines = List<Text>()
   connection.send("{command}\n")
   loop {
-    line = connection.read_line(1024).utf8_lossy()
+    line = connection.read_line(4096).utf8_lossy()
     if line.starts_with("error") { panic("a command was refused") }
     lines.push(line)
     if line.starts_with("ok") { return lines }
@@ -36,6 +36,19 @@ fn read_largest_spectrum(port: net.Port) {
   })
 }
 
+// The most reports, with the longest names, land in every channel of that spectrum.
+fn read_most_crowded_spectrum(port: net.Port) {
+  names = List.filled_by(100, number => number.zero_pad(24))
+  for name in names { _ = ask(port, "rfi add {name} 0 4GHz -150") }
+  listed = " rfi={names.join(",")}"
+  _ = tasks.map_index(8, _ => {
+    lines = ask(port, "spectrum")
+    if lines.size != 4097 or not lines[..4096].all(line => line.contains(listed)) {
+      panic("a channel doesn't name every report")
+    }
+  })
+}
+
 fn main() {
   program = Env.get("PROGRAM") else panic("PROGRAM isn't set")
   port = settings.port("PORT") else panic("PORT isn't set")
@@ -46,6 +59,7 @@ fn main() {
 
   if ask(port, "feeds").size != 5 { panic("a client didn't get the four feeds") }
   read_largest_spectrum(port)
+  read_most_crowded_spectrum(port)
 
   // On Windows, :term is a kill.
   stopped = exec.stop(server, :term, 10s)
