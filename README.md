@@ -105,6 +105,8 @@ NAME is 1 to 24 of `a-z`, `0-9` and `_`, and isn't `none` or another interferer'
 
 A report counts at once, just as a built-in interferer does. Reports may be added and removed in any state, and that never changes a setting, a lock, the setup number or a recording. Interferers are everywhere in order of low edge, and then of name.
 
+`--interferers FILE` makes reports at the start, one `NAME LOW HIGH DBM` to a line. Blank lines, and those that begin with `#`, are skipped. If the file can't be read, or `rfi add` would refuse a line, the server says why and exits with 2 before it listens. The file is never written, so a restart forgets later changes.
+
 ## Overload
 
 A stage is overloaded if `if1_dbm` is over -10, or `if2_dbm` is over 0. Any other refusal comes before `overload`.

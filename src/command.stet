@@ -53,6 +53,11 @@ pub fn parse(line: [u8]) -> Command {
   parse_arguments(verb, words[1..]) else fail BadLine.usage(verb.usage)
 }
 
+// Reads what would follow `rfi add`.
+pub fn parse_report_line(line: [u8]) -> Report {
+  parse_report(line.utf8_lossy().words().list()) else fail BadLine.usage(report_usage)
+}
+
 fn parse_arguments(verb: Verb, arguments: [Str]) -> Command? {
   match (verb, arguments) {
     (:feeds, []) => :feeds

@@ -689,6 +689,38 @@ test "a spectrum that races a loud report is from before it, or is refused" with
   })
 }
 
+const site_file: Text = "# site survey\n\n{fence}\n"
+
+test "a file's reports are made at each start, and it's never written" with scenarios {
+  settings = ["--listen", "127.0.0.1:8090", "--interferers", "site.txt"]
+  scenarios.run(main, settings: settings, files: [("site.txt", site_file.bytes)], () => {
+    listed = ask("a", "rfi list")
+    expect listed.contains("interferer fence sky=1470000000..1471000000 dbm=-50 origin=reported\n")
+    expect ask("a", "plan 1420MHz 4MHz 4").contains(" lo1=1000000000 ")
+    withdraw("fence")
+    expect ask("a", "plan 1420MHz 4MHz 4").contains(" lo1=1020000000 ")
+    report("later 1MHz 2MHz -90")
+
+    send_sigterm()
+    expect scenarios.read_file("site.txt") == site_file
+    scenarios.start(settings.map(word => "{word}"))
+    expect ask("b", "rfi list") == listed
+  })
+}
+
+test "a file that's refused or can't be read stops the server before it listens" with scenarios {
+  (file, reason) = each(
+    ("twice.txt", `twice.txt line 4: "error name_taken: `),
+    ("missing.txt", `can't read "missing.txt": no such file`),
+  )
+  scenarios.run(main, autostart: false, () => {
+    scenarios.write_file("twice.txt", "{site_file}{fence}\n")
+    ended = scenarios.run_command("--listen 127.0.0.1:8090 --interferers {file}")
+    expect ended.exit_code == 2 and ended.stdout == ""
+    expect ended.stderr.contains(reason)
+  })
+}
+
 test "a line that isn't a command closes the connection" with scenarios {
   with_server(() => {
     answer = write_bytes("a", "{each("HELO dish", "")}\nfeeds\n", 1s)

@@ -71,8 +71,12 @@ pub type State = warming(Duration) | untuned | locking(Duration) | ready | recor
 
 pub type Refusal = not_now(State) | setup_changed(current: Int) | wrong_key | overload(Overload)
 
-pub fn Receiver.new(warm_at: MonotonicTime, base_number: Int) -> Receiver {
-  Receiver { warm_at, base_number, survey: Survey() }
+pub fn Receiver.new(
+  warm_at: MonotonicTime,
+  base_number: Int,
+  take survey: Survey = Survey(),
+) -> Receiver {
+  Receiver { warm_at, base_number, survey }
 }
 
 fn Setup.locked_at(self) -> MonotonicTime { max(@first.at, @second.at) }

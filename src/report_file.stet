@@ -1,0 +1,24 @@
+// Reads the reports that the server starts with, each just as `rfi add` would.
+import ./command { BadLine }
+import ./reply
+import ./survey { ReportRefusal, Survey }
+
+// Lines are numbered from 1, and `reason` is what `rfi add` would have answered.
+pub data RefusedLine { number: Int, reason: Text }
+
+pub fn parse(contents: [u8]) -> Survey {
+  var survey = Survey()
+  for at, line in contents.split('\n').list() {
+    if line.trim().is_empty() or line.starts_with("#") { continue }
+    survey.add(command.parse_report_line(line)) catch e {
+      answer = match e {
+        BadLine(problem) => reply.bad_line(problem)
+        ReportRefusal(refusal) => reply.report_refused(refusal)
+      }
+
+      fail RefusedLine { number: at + 1, reason: answer.trim_end() }
+    }
+  }
+
+  survey
+}
