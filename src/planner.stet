@@ -30,7 +30,8 @@ pub fn plan(request: Request, interferers: [Interferer]) -> Tuning {
   claim if succeeds and request.route is none {
     every route: Route {
       if is_clean(result.slice, route) {
-        loudness(result.route, interferers) <= loudness(route, interferers)
+        power.first_level(result.route.feed, result.route.first.oscillator, interferers)
+          <= power.first_level(route.feed, route.first.oscillator, interferers)
       }
     }
   }
@@ -64,16 +65,12 @@ fn choose(slice: Slice, interferers: [Interferer]) -> Tuning {
 fn rank(tuning: Tuning, interferers: [Interferer]) -> (Int, Int, Bool, Int, Int) {
   Route { feed, first, .. } = tuning.route
   (
-    loudness(tuning.route, interferers),
+    power.first_level(feed, first.oscillator, interferers),
     off_center(tuning.slice, first),
     first.flips(),
     Int(feed),
     first.oscillator,
   )
-}
-
-fn loudness(route: Route, interferers: [Interferer]) -> Int {
-  power.first_level(route.feed, route.first.oscillator, interferers)
 }
 
 fn off_center(slice: Slice, first: Mixer) -> Int {
@@ -157,8 +154,7 @@ fn first_mixers(slice: Slice) -> List<Mixer> {
     }
   }
 
-  middle = first_filter.pass.middle()
-  mixers.sorted_by(mixer => ((mixer.output(slice.center) - middle).abs(), mixer.flips()))
+  mixers.sorted_by(mixer => (off_center(slice, mixer), mixer.flips()))
 }
 
 // Centering the slice in the second filter keeps this mixer's mirror outside the first filter,

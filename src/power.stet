@@ -44,6 +44,9 @@ fn whole_dbm_in(bands: [Band], interferers: [Interferer]) -> Int {
 
 // An amplifier carries all that its filter lets in, by any route, and not only the slice.
 pub fn levels(route: Route, gains: Gains, interferers: [Interferer]) -> Levels {
+  // The level that's printed is the one that the planner compares.
+  claim result.first == first_level(route.feed, route.first.oscillator, interferers) + gains.first
+
   var past_second = List<Band>()
   for first in Conversion.all {
     for second in Conversion.all {

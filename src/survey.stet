@@ -11,6 +11,14 @@ pub type Survey { pub readonly interferers: List<Interferer> }
     every earlier in 0..later { is_in_order(@interferers[earlier], @interferers[later]) }
   }
 
+  // No two share a name.
+  claim every later in 0..@interferers.size {
+    every earlier in 0..later { @interferers[earlier].name != @interferers[later].name }
+  }
+
+  // No built-in one is ever lost.
+  claim every known in built_in { @interferers.has(known) }
+
 spec fn is_in_order(first: Interferer, second: Interferer) -> Bool {
   first.band.low < second.band.low
     or (first.band.low == second.band.low and first.name <= second.name)
