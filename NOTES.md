@@ -33,4 +33,7 @@ None.
 - A recording only holds the settings still, and keeps no data. A lost key has no override, so it holds the receiver until the recording's time is up.
 - Nothing is saved, so a restart is a power cycle. A recording ends, the receiver comes back cold and untuned, and the only reports are those in the `--interferers` file.
 - A spectrum is the average power of the noise and the interferers, so the same settings and reports always give the same one. An interferer that only touches a channel's edge isn't in it.
+- In the `--interferers` file, a line of only spaces is blank, and a `#` only makes a comment as a line's first byte.
+- `rfi remove` answers `not_reported`, and not `usage`, even for a word that couldn't be a name.
+- With 100 long names in every channel, a spectrum's line has over 2,500 bytes, and the reply can be 10 MB. If the server has no memory for it after a wait, the client gets `full`.
 - A blank line counts as an unknown command. A line may have 1024 bytes, and a client that's silent for a minute is disconnected.

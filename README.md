@@ -1,6 +1,6 @@
 # Radio telescope receiver tuner
 
-A TCP server that plays the receiver of a dish in the Karoo. Ask for a slice of sky, and it chooses a feed, two oscillator settings and two gains, warms up, locks, and returns a coarse spectrum with the known interferers named.
+A TCP server that plays the receiver of a dish in the Karoo. Ask for a slice of sky, and it chooses a feed, two oscillator settings and two gains, warms up, locks, and returns a coarse spectrum with the known interferers named. Report a new interferer, and the next tuning steers around it if it can.
 
     stet build
     tmp/main --listen 127.0.0.1:7147 --warm-up 0s
@@ -117,20 +117,23 @@ A stage is overloaded if `if1_dbm` is over -10, or `if2_dbm` is over 0. Any othe
 
 Proved, for ideal mixers and filters as src/physics.stet describes them. The numbers are those of the rules in NOTES.md.
 1. **Frequencies.** The channels share the band out equally, flipped or not. A signal at a channel's sky frequency lands exactly on its center, and no other signal does. The spectrum prints that frequency for every channel, in order.
-2. **The band.** A tuning is for exactly the center, width and channels that were asked for. All of the band passes every filter, and the oscillators can make their settings. A request is only refused if its channels are uneven, if the settings that it gives won't do, or if it gives none and none would. A `tune` is also refused during a recording.
+2. **The band.** A tuning is for exactly the center, width and channels that were asked for. All of the band passes every filter, and the oscillators can make their settings. A request is only refused if its channels are uneven, if the settings that it gives aren't clean, if it gives none and none are, or if the settings given or chosen overload a stage at gains 0 0. A `tune` is also refused during a recording.
 3. **Mirrors.** No tuning, chosen or given, lets a mirror into any channel.
 4. **Recordings.** The settings can't change during one, and only its key or its time ends it. The key is 16 random bytes, and no later reply depends on it, short of a right guess.
-5. **Warm-up and locking.** A spectrum is only made when the receiver is warm and locked. A recording starts exactly when it's warm, locked, not already recording, and has the setup that was named. An oscillator that moves is unlocked for its lock time, and no series of tunings locks it sooner than going straight there would. No other command touches a lock.
-6. **Interference.** A channel of the spectrum names the listed interferers that overlap it, and no others. The `rfi` lines of `plan`, `tune`, `gain` and `status` give just the same channels.
+5. **Warm-up and locking.** A spectrum is only made when the receiver is warm and locked. A recording starts exactly when it's warm, locked, not overloaded, not already recording, and has the setup that was named. An oscillator that moves is unlocked for its lock time, and no series of tunings locks it sooner than going straight there would. No other command touches a lock.
+6. **Interference.** A channel of the spectrum names the listed interferers that overlap it, built in or reported, and no others. The `rfi` lines of `plan`, `tune`, `gain` and `status` give just the same channels. The list is in order, has no name twice and keeps every built-in interferer. Only `rfi add` and `rfi remove` change it, by just the one report, and they're never refused for the receiver's state.
+7. **Overload.** No spectrum is made, and no recording starts, while a level is over its limit with the interferers then listed. `status` says `overloaded=true` exactly then. Working out the levels is only tested.
+8. **Choosing.** No clean setting has a lower `if1_dbm` at gains 0 0 than the one that's chosen, and rules 2 and 3 hold whatever is reported.
 
 It's also proved that a `tune`, `gain`, `record` or `stop` that succeeds has done what it asked, and that nothing else changes the settings, not even a refused command. Locks and recordings are judged by the clock's time.
 
-The proofs start from a command that has been read, and end at the text of its reply. They cover the calls that return, and don't rule out a panic. They take the hardware's figures and the list of interferers as given. The proof about the key (src/secrecy.stet) says nothing of how long a reply takes.
+The proofs start from a command that has been read, and end at the text of its reply. They cover the calls that return, and don't rule out a panic. They take the hardware's figures and the built-in interferers as given. The proof about the key (src/secrecy.stet) says nothing of how long a reply takes.
 
 Only tested:
-- That the hardware's figures and the interferers are those on this page, and how long the warm-up is.
-- Reading commands, running and answering each just once, and clients that act at once.
-- The `feed`, `band`, `stage`, `output`, `gain` and `ok` lines, the reason and advice that a refusal gives, and how long `wait` waits.
+- That the hardware's figures and the built-in interferers are those on this page, and how long the warm-up is.
+- Reading commands and the `--interferers` file, running and answering each command just once, and clients that act at once.
+- The `feed`, `band`, `stage`, `output`, `gain`, `interferer` and `ok` lines, the order of a channel's names, which refusal comes first, the reason and advice that it gives, and how long `wait` waits.
 - That a setup's number from before a restart is refused.
-- Which of the settings that would do is chosen.
+- How a tie between the quietest settings is broken.
+- That the second stage is never the only one overloaded, at gains 0 0 or at chosen gains. So a band is only refused as an overload if all its clean settings are, and a new tuning is never overloaded.
 - Power levels, the choice of gains, and which gains overload a stage. A slow model checks the levels.
