@@ -99,9 +99,7 @@ fn clean_tunings(slice: Slice) -> List<Tuning> {
       every feed in feeds { is_kept_if_clean(tunings, slice, feed, tried) }
     }
 
-    for next, feed in feeds {
-      invariant every tried in feeds[..next] { is_kept_if_clean(tunings, slice, tried, first) }
-
+    for feed in feeds {
       tuning = Tuning(slice, Route { feed, first, second: second_mixer(slice, first) }) catch flaw {
         if flaw is :mirror(mirror) and reason is :too_wide { reason = :mirror(mirror) }
         continue

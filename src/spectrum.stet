@@ -49,6 +49,8 @@ pub proof fn landings_match(
   center = tuning.sky_center(channel)
   below = channel * width
   prove 0 <= below and below + width <= band.high - band.low
+
+  // Channels count from the top of the sky if the band is flipped, and otherwise from the bottom.
   prove if tuning.route.is_flipped() {
     2 * (band.high - center) == 2 * below + width
   } else {
