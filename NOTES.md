@@ -1,7 +1,7 @@
 # Notes
 
 ## Open questions
-None.
+- Should a `shift` that would leave a stage overloaded be refused? The ticket doesn't say, and a shift may not lower the gains. For now it gets `overload`, as a `gain` would, so I lower the gains first.
 
 ## Rules that must always hold
 1. The frequency on a channel is exactly the sky frequency at its center, in whole hertz, even when the band is flipped.
@@ -12,6 +12,8 @@ None.
 6. Every channel that a listed interferer lands in names it, built in or reported, and no other channel does.
 7. I never get a spectrum or start a recording while a stage is overloaded.
 8. When the receiver chooses for me, no clean setting has a lower `if1_dbm` at gains 0 0, and avoiding interference never lets in a mirror or cuts my band.
+9. A shift that succeeds moves every channel's sky frequency by exactly its offset.
+10. A shift never changes the feed, lo1, the channel count, the width or a gain.
 
 ## Other rules
 - The planner takes the clean setting with the lowest `if1_dbm` at gains 0 0, in whole dBm. On a tie it prefers the band that's best centered in the first filter, then an unflipped band, then the lower feed, and last the lower lo1.
@@ -22,9 +24,13 @@ None.
 - A band within 1 kHz of the full 96 MHz only fits if lo2 has a step close enough to center it.
 - An `uneven` refusal suggests the nearest even widths on both sides, since the wider may not fit.
 - A refused command changes nothing.
-- Every `tune` or `gain` that succeeds gets the next setup number, even if the settings are the same. At each start the numbers begin from a random point below a billion, so one from before a restart has about one chance in a billion of naming the setup in force.
+- Every `tune`, `shift` or `gain` that succeeds gets the next setup number, even if the settings are the same. At each start the numbers begin from a random point below a billion, so one from before a restart has about one chance in a billion of naming the setup in force.
 - `tune` chooses the gains afresh, and aims for 12 dB of headroom. Gains are refused if they'd give the second mixer over −10 dBm, or the sampler over 0 dBm.
 - `plan`, `tune` and `gain auto` get `overload` if a stage would be over its limit even at gains 0 0. Every other refusal comes before an `overload`.
+- A `shift` gets `not_now` if the receiver is untuned or recording, whatever its offset. Otherwise it gets the first that applies of `oscillator`, `no_feed`, `filter`, `mirror` and `overload`. No feed covers a band below 0 Hz.
+- A `shift` is judged by where it ends. One that clears an overload is taken, and one that doesn't is refused, even `shift 0`.
+- A tuned receiver takes a `shift` while it's warming up or locking.
+- An offset has one sign at most, so `-+1kHz` and `--0` get `usage`. So does one over 1 THz, like any frequency.
 - A report counts at once, for every client and in any state. It can overload the setup in force, but never changes a setting, a lock, the setup number or a recording.
 - A cold receiver takes a tuning, and starts to lock once it's warm. An oscillator that moves takes 1 ms for each megahertz, plus 500 ms for lo1 or 200 ms for lo2. It starts from the bottom of its range.
 - An oscillator that's retuned as it slews is timed from its last setting or from where it has got to, whichever is farther. Retuning never brings a lock forward.
