@@ -6,6 +6,9 @@ pub const mhz = 1_000_000
 // A frequency that a client may name. The limit of 1 THz is far above any feed.
 pub type Hz = Int where 0 <= it <= 1_000_000 * mhz
 
+// A move up the sky, or down it if it's negative.
+pub type Offset = Int where -1_000_000 * mhz <= it <= 1_000_000 * mhz
+
 // The frequencies from `low` to `high`, with both ends. It's empty if `low` is above `high`.
 pub data Band { low: Int, high: Int }
 

@@ -1,6 +1,6 @@
 // A way from the sky to the sampler, and the mirror bands that the same settings let in.
-import ./band { Band }
-import ./hardware { Feed, first_filter, second_filter }
+import ./band { Band, Offset }
+import ./hardware { Feed, Oscillator, first_filter, second_filter }
 import ./mixer { Conversion, Mixer }
 import ./physics { Signal, arrives, is_within }
 
@@ -20,6 +20,15 @@ pub fn Route.via(self, first: Conversion, second: Conversion) -> Route {
     first: Mixer { ..@first, conversion: first },
     second: Mixer { ..@second, conversion: second },
   }
+}
+
+// Moves lo2 after a band that has moved on the sky, to keep its place in if2 as nearly as it can.
+pub fn Route.following(self, offset: Offset) -> Route {
+  rounded = offset.sign() * Oscillator.lo2.nearest_step(offset.abs())
+
+  // On either side of the band in if1, lo2 keeps its distance by going the same way.
+  move = if @first.flips() { -rounded } else { rounded }
+  Route { ..self, second: Mixer { ..@second, oscillator: @second.oscillator + move } }
 }
 
 // The part of the sky that gets through the filters by this route, and lands in `sampled`.

@@ -1,5 +1,5 @@
 // Settings that have been checked against a slice of sky, and what their channels mean.
-import ./band { Band }
+import ./band { Band, Hz, Offset }
 import ./hardware { Oscillator, first_filter, second_filter }
 import ./physics { Signal, arrives, is_within }
 import ./route { Route }
@@ -59,6 +59,16 @@ pub fn Tuning.new(slice: Slice, route: Route) -> Tuning {
   if route.mirror(sampled) is some(mirror) { fail Flaw.mirror(mirror) }
 
   Tuning { slice, route }
+}
+
+// The same channels, `offset` higher on the sky, with only lo2 following.
+pub fn Tuning.shifted(self, offset: Offset) -> Tuning {
+  route = @route.following(offset)
+
+  // The flaws come in Tuning.new's order, even for a center that no slice can have.
+  if not Oscillator.lo2.can_make(route.second.oscillator) { fail Flaw.unreachable(:lo2) }
+  center = Hz.of(@slice.center + offset) else fail Flaw.outside_feed
+  Tuning(Slice { ..@slice, center }, route)
 }
 
 pub fn Tuning.sampled_band(self) -> Band {

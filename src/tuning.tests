@@ -90,3 +90,74 @@ test "given settings are accepted exactly when a swept tone shows them to be cle
     }
   }
 }
+
+test "a shift moves every channel, and keeps the band's place in if2, by any products" {
+  (center, feed, first) = each(
+    (150, Feed.vhf, (250, Conversion.sum)),
+    (1420, Feed.l, (1020, Conversion.low_side)),
+    (1420, Feed.l, (1820, Conversion.high_side)),
+  )
+  second = each((336, Conversion.low_side), (464, Conversion.high_side))
+  tuning = Tuning(slice_in_mhz(center, 4), route_in_mhz(feed, first, second))
+  sizes = [(0, 0), (499, 0), (500, 1000), (1499, 1000), (2500, 3000), (40 * mhz, 40 * mhz)]
+  for (size, move) in sizes {
+    for offset in [size, -size] {
+      moved = tuning.shifted(offset)
+      expect centers(moved) == centers(tuning).map(sky => sky + offset)
+      expect (moved.route.second.oscillator - tuning.route.second.oscillator).abs() == move
+      expect (moved.sampled_band().low - 62 * mhz).abs() == (size - move).abs()
+      expect moved.shifted(-offset) == tuning
+    }
+  }
+}
+
+test "a shift may go right up to a flaw, and not a hertz into it" {
+  (center, route, last, flaw) = each(
+    (
+      1420,
+      route_in_mhz(:l, (1020, :low_side), (300, :low_side)),
+      -50_000_499,
+      Flaw.unreachable(:lo2),
+    ),
+    (1700, route_in_mhz(:l, (2100, :high_side), (336, :low_side)), 10 * mhz, Flaw.outside_feed),
+    (
+      1420,
+      route_in_mhz(:l, (1020, :low_side), (336, :low_side)),
+      53 * mhz,
+      Flaw.outside_first_filter(Band { low: 451_000_001, high: 455_000_001 }),
+    ),
+    // One mirror comes by the first mixer, and the other by the second.
+    (
+      1610,
+      route_in_mhz(:l, (1210, :low_side), (336, :low_side)),
+      -3_999_999,
+      Flaw.mirror(Band.in_mhz(816, 816)),
+    ),
+    (
+      1420,
+      route_in_mhz(:l, (1020, :low_side), (360, :low_side)),
+      7_999_499,
+      Flaw.mirror(Band { low: 1_350_000_000, high: 1_350_000_500 }),
+    ),
+  )
+  tuning = Tuning(slice_in_mhz(center, 4), route)
+  expect tuning.shifted(last).slice.center == center * mhz + last
+  _ = tuning.shifted(last + last.sign()) catch found {
+    expect found == flaw
+    return
+  }
+
+  panic("the shift wasn't refused")
+}
+
+test "the widest band can only shift by lo2's steps" {
+  tuning = Tuning(slice_in_mhz(1420, 96), route_in_mhz(:l, (1020, :low_side), (336, :low_side)))
+  expect tuning.shifted(each(1000, -1000)).sampled_band() == tuning.sampled_band()
+  expect tuning.shifted(each(1, -1, 999)) fails :outside_second_filter(_)
+}
+
+test "a shift off either end of the sky is refused" {
+  tuning = Tuning(slice_in_mhz(60, 4), route_in_mhz(:vhf, (340, :sum), (336, :low_side)))
+  expect tuning.shifted(each(-60, -61) * mhz) fails :outside_feed
+  expect tuning.shifted(each(-1_000_000, 1_000_000) * mhz) fails :unreachable(:lo2)
+}
