@@ -85,11 +85,12 @@ The power is at the feed, spread evenly over the band. A test holds the program 
 | `feeds` | Lists the feeds. |
 | `tune CENTER WIDTH CHANNELS` | Chooses settings and applies them. To give your own, add `FEED LO1 MIX1 LO2 MIX2`. |
 | `plan …` | Takes the same arguments, and shows the settings and the interference without changing anything. |
+| `shift OFFSET` | Moves the band in force by OFFSET on the sky, as in `shift -30kHz`. Only lo2 follows. |
 | `gain DB1 DB2`, `gain auto` | Sets the gains, each from 0 to 30 dB, or chooses them again. |
 | `status` | Shows the settings, and the state: `warming`, `untuned`, `locking`, `ready` or `recording`. |
 | `wait` | Answers once the warm-up and locking that are under way have ended. It names the setup then in force, which may be someone else's. |
 | `spectrum` | Gives each channel's center on the sky, its power and its interferers, in the sampler's order. |
-| `record SETUP SECONDS` | Freezes the settings for up to a day, and answers `ok key=KEY`. SETUP is the number from `tune`, `gain` or `status`, so that you can't record someone else's change by accident. |
+| `record SETUP SECONDS` | Freezes the settings for up to a day, and answers `ok key=KEY`. SETUP is the number from `tune`, `shift`, `gain` or `status`, so that you can't record someone else's change by accident. |
 | `stop KEY` | Ends a recording early. |
 | `rfi add NAME LOW HIGH DBM` | Reports an interferer, for all clients. |
 | `rfi remove NAME` | Withdraws a report. A built-in interferer can't be removed. |
@@ -98,6 +99,14 @@ The power is at the feed, spread evenly over the band. A test holds the program 
 A frequency is in hertz, or has a unit (`Hz`, `kHz`, `MHz` or `GHz`), and must come to whole hertz. It may have a decimal point or an exponent, as in `1.42e9`. A band can be up to 96 MHz wide, in 1 to 4096 channels. Each channel must be an even number of hertz wide, so that its center is whole.
 
 A reply ends with a line that begins `ok` or `error CODE:`. The codes are `usage`, `uneven`, `no_feed`, `too_wide`, `oscillator`, `filter`, `mirror`, `overload`, `not_now`, `setup_changed`, `wrong_key`, `name_taken`, `too_many` and `not_reported`. After `unknown_command`, `too_long` or `full`, the server closes the connection.
+
+## Shifting
+
+OFFSET is a frequency, with an optional `+` or `-` directly before it. `-` moves the band down the sky, flipped or not. Every channel moves by exactly OFFSET. The feed, lo1, mix1, mix2, the width, the channel count and both gains stay as they are. The reply is like that of `tune`, with the next setup number, even for `shift 0`.
+
+lo2 moves by OFFSET's size, rounded to the nearest kilohertz with a half going up, in the direction that keeps the band's place in if2, and then locks as usual. Each shift starts from the settings in force, so shifts add up, and so does what the rounding leaves over in if2. A later `tune` starts afresh.
+
+A shift gets `not_now` if the receiver is untuned or recording. It gets `oscillator`, `no_feed`, `filter` or `mirror` if the moved settings wouldn't be clean.
 
 ## Reports
 
@@ -111,7 +120,8 @@ A report counts at once, just as a built-in interferer does. Reports may be adde
 
 A stage is overloaded if `if1_dbm` is over -10, or `if2_dbm` is over 0. Any other refusal comes before `overload`.
 - `plan` and `tune` get `overload` if the settings that you give, or else all clean ones, overload a stage even at gains 0 0. So does `gain auto`, if the settings in force do, and `gain DB1 DB2` if those gains would.
-- A report can overload the setup in force. Then `spectrum` and `record` get `overload`, and the `ok` line of `status` ends with `overloaded=true`. The state and `wait` are unaffected, and a recording goes on. Lower gains, another tuning or withdrawing the report can clear it.
+- `shift` gets `overload` if a stage would be overloaded afterward, at the gains in force.
+- A report can overload the setup in force. Then `spectrum` and `record` get `overload`, and the `ok` line of `status` ends with `overloaded=true`. The state and `wait` are unaffected, and a recording goes on. Lower gains, another tuning, a shift or withdrawing the report can clear it.
 
 ## What's proved, and what's tested
 

@@ -1,5 +1,5 @@
 // Parses the lines that clients send.
-import ./band { Band, Hz, mhz }
+import ./band { Band, Hz, Offset, mhz }
 import ./hardware { Feed, Gain, max_gain }
 import ./interference { Interferer }
 import ./mixer { Conversion, Mixer }
@@ -14,6 +14,7 @@ pub type Command =
   | feeds
   | plan(Request)
   | tune(Request)
+  | shift(Offset)
   | gain(Gains?)
   | status
   | wait
@@ -36,6 +37,7 @@ table Verb | usage: Text {
   feeds    | "feeds"
   plan     | "plan {request_usage}"
   tune     | "tune {request_usage}"
+  shift    | "shift OFFSET, in whole hertz, with an optional + or - directly before it"
   gain     | "gain auto, or gain DB1 DB2 with each from 0 to {max_gain}"
   status   | "status"
   wait     | "wait"
@@ -63,6 +65,7 @@ fn parse_arguments(verb: Verb, arguments: [Str]) -> Command? {
     (:feeds, []) => :feeds
     (:plan, _) => :plan(try parse_request(arguments))
     (:tune, _) => :tune(try parse_request(arguments))
+    (:shift, [offset]) => :shift(try parse_offset(offset))
     (:gain, ["auto"]) => :gain(none)
     (:gain, [first, second]) =>
       :gain(Gains { first: try parse_gain(first), second: try parse_gain(second) })
@@ -103,6 +106,16 @@ fn parse_mixer(oscillator: Str, conversion: Str) -> Mixer? {
     oscillator: try parse_frequency(oscillator),
     conversion: try Conversion.from_name(conversion),
   }
+}
+
+fn parse_offset(word: Str) -> Offset? {
+  is_down = word.starts_with("-")
+  unsigned = word.trim_prefix(if is_down { "-" } else { "+" })
+
+  // parse_frequency would take a second sign.
+  if unsigned.starts_with("+") or unsigned.starts_with("-") { return none }
+  size = try parse_frequency(unsigned)
+  if is_down { -size } else { size }
 }
 
 fn parse_gain(word: Str) -> Gain? { Gain.of(try word.parse_digits(10)) }

@@ -64,6 +64,19 @@ test "refuses a frequency that isn't whole, in range and in a known unit" {
   expect parse_frequency(word) is none
 }
 
+test "an offset reads exactly, with either sign or none" (size: Hz) {
+  for word in ["{size}", "{size}Hz", "{size}e-3kHz", "{size}e-6MHz", "{size}.0e-9GHz"] {
+    expect parse("shift {word}") == :shift(size)
+    expect parse("shift +{word}") == :shift(size)
+    expect parse("shift -{word}") == :shift(-size)
+  }
+}
+
+test "an offset is one whole frequency, with one sign at most" {
+  word = each("+", "-", "-kHz", "++1", "+-1", "-+1", "--0", "+-0", "1-", "-0.5", "-1001GHz", "−1")
+  expect parse("shift {word}") fails :usage(_)
+}
+
 test "a request with a bad count or half a route isn't guessed at" {
   rest = each(
     "",

@@ -20,8 +20,8 @@ pub fn run(edit receiver: Receiver, request: Command, new_key: Str, now: Monoton
   // Nothing is retuned during a recording.
   claim if running is not none { receiver.setup == before.setup }
 
-  // Only a `tune` or a `gain` that succeeds changes the settings, and it takes the next number.
-  claim if succeeds and request is :tune(_) | :gain(_) {
+  // Only a `tune`, `shift` or `gain` that succeeds changes the settings. It takes the next number.
+  claim if succeeds and request is :tune(_) | :shift(_) | :gain(_) {
     receiver.setup?.number == before.next_number()
   } else {
     receiver.setup == before.setup
@@ -47,6 +47,10 @@ pub fn run(edit receiver: Receiver, request: Command, new_key: Str, now: Monoton
     :tune(wanted) => running is none
       and planner.plan(wanted, listed) returns tuning
       and before.can_take(tuning, no_gain)
+    :shift(offset) => running is none
+      and before.setup is some(setup)
+      and setup.tuning.shifted(offset) returns tuning
+      and before.can_take(tuning, setup.gains)
     :gain(wanted) => running is none
       and before.setup is some(setup)
       and before.can_take(setup.tuning, wanted else power.choose_gains(setup.tuning.route, listed))
@@ -72,6 +76,13 @@ pub fn run(edit receiver: Receiver, request: Command, new_key: Str, now: Monoton
         and setup.gains == power.choose_gains(setup.tuning.route, listed)
         and is_timed_right(setup.first, before.setup?.first, max(now, before.warm_at))
         and is_timed_right(setup.second, before.setup?.second, max(now, before.warm_at))
+        and result == reply.status(receiver, now)
+      :shift(offset) => receiver.setup is some(setup)
+        and before.setup is some(was)
+        and setup.tuning == was.tuning.shifted(offset)
+        and setup.gains == was.gains
+        and setup.first == was.first
+        and is_timed_right(setup.second, was.second, max(now, before.warm_at))
         and result == reply.status(receiver, now)
       :gain(wanted) => receiver.setup is some(setup)
         and before.setup is some(was)
@@ -105,6 +116,10 @@ pub fn run(edit receiver: Receiver, request: Command, new_key: Str, now: Monoton
     }
     :tune(wanted) => {
       receiver.tune(planner.plan(wanted, receiver.survey.interferers), now)
+      reply.status(receiver, now)
+    }
+    :shift(offset) => {
+      receiver.shift(offset, now)
       reply.status(receiver, now)
     }
     :gain(wanted) => {

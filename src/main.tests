@@ -275,6 +275,10 @@ test "a recording outlives its connection, and only its key stops it" with scena
 
     for client in ["a", "b"] {
       expect ask(client, "tune 1660MHz 20MHz 8").starts_with("error not_now: state=recording")
+      for offset in ["1kHz", "1", "0", "-1000GHz"] {
+        expect ask(client, "shift {offset}").starts_with("error not_now: state=recording")
+      }
+
       expect ask(client, "gain 0 0").starts_with("error not_now: state=recording")
       expect ask(client, "gain auto").starts_with("error not_now: state=recording")
       expect ask(client, "record 1 1").starts_with("error not_now: state=recording")
@@ -298,6 +302,7 @@ test "no reply to another client holds a recording's key, or any long part of it
     lines = [
       "feeds", "plan 1GHz 2 1", "tune 1GHz 2 1", "gain auto", "status", "wait", "spectrum",
       "record 1 1", "record 2 1", "stop x", "rfi add x 1 2 -90", "rfi list", "rfi remove x",
+      "shift 1kHz",
     ]
     answers = lines.map(line => ask("b", line)).join("\n")
     for at in 0..=24 { expect not answers.contains(key[at..at + 8]) }
@@ -686,6 +691,107 @@ test "a spectrum that races a loud report is from before it, or is refused" with
     state = if answers[2] == overloaded_at(33) { "ready" } else { "recording" }
     status = outcome("a", "status")
     expect status.starts_with("ok setup=1 state={state} ") and status.ends_with(" overloaded=true")
+  })
+}
+
+// Waits for the receiver to settle, and then shifts it.
+fn shift(offset: Str) -> Text {
+  expect ask("a", "wait").starts_with("ok")
+  ask("a", "shift {offset}")
+}
+
+test "a shift keeps my gains, and is a new setup" with scenarios {
+  with_server(() => {
+    tune_and_wait("1420MHz 4MHz 4")
+    expect outcome("a", "gain 20 10") == "ok setup=2 state=ready"
+    expect shift("25kHz") == """
+      band sky=1418025000..1422025000 feed=l
+      stage1 lo1=1020000000 mix1=low_side if1=398025000..402025000
+      stage2 lo2=336025000 mix2=low_side if2=62000000..66000000
+      output channels=4 width=1000000 flipped=false
+      gain db1=20 db2=10 if1_dbm=-31 if2_dbm=-28
+      ok setup=3 state=locking ms_left=201
+      """
+    expect ask("a", "spectrum").starts_with("error not_now: state=locking")
+    expect ask("a", "wait") == "ok setup=3"
+    expect ask("a", "spectrum").starts_with("channel 0 sky=1418525000 dbm=-49.6 rfi=none\n")
+    expect ask("a", "record 2 60") == "error setup_changed: the receiver now has setup=3"
+  })
+}
+
+test "a shift keeps lo1 where a fresh tuning moves it" with scenarios {
+  with_server(() => {
+    tune_and_wait("3335MHz 4MHz 4")
+    expect shift("+0.1MHz").starts_with("""
+      band sky=3333100000..3337100000 feed=s
+      stage1 lo1=3730000000 mix1=high_side if1=392900000..396900000
+      stage2 lo2=330900000 mix2=low_side if2=62000000..66000000
+      """)
+    expect ask("a", "tune 3335.1MHz 4MHz 4").contains(" lo1=3740000000 ")
+  })
+}
+
+test "a flipped band goes down the sky too, for every client" with scenarios {
+  with_server(() => {
+    tune_and_wait("1666MHz 4MHz 4")
+    shifted = shift("-30kHz")
+    expect shifted.starts_with("band sky=1663970000..1667970000 feed=l\n")
+    expect shifted.contains(" lo2=380030000 ") and shifted.contains(" flipped=true\n")
+    expect ask("b", "wait") == "ok setup=2"
+    expect ask("b", "spectrum").starts_with("channel 0 sky=1667470000 dbm=-32.6 rfi=none\n")
+  })
+}
+
+test "a shift keeps the settings that I gave" with scenarios {
+  with_server(() => {
+    tune_and_wait("1420MHz 4MHz 4 l 1020MHz low_side 450MHz high_side")
+    shifted = shift("1e6")
+    expect shifted.starts_with("band sky=1419000000..1423000000 feed=l\n")
+    expect shifted.contains(" lo2=451000000 mix2=high_side if2=48000000..52000000\n")
+  })
+}
+
+test "shifts add up, and each rounds lo2's move by itself" with scenarios {
+  with_server(() => {
+    tune_and_wait("1420MHz 4MHz 4")
+    up = shift("499")
+    expect up.starts_with("band sky=1418000499..1422000499 feed=l\n")
+    expect up.contains(" lo2=336000000 mix2=low_side if2=62000499..66000499\n")
+    expect last_line(up) == "ok setup=2 state=ready"
+
+    down = shift("-1.5kHz").cut_text("ok ").0
+    expect down.starts_with("band sky=1417998999..1421998999 feed=l\n")
+    expect down.contains(" lo2=335998000 mix2=low_side if2=62000999..66000999\n")
+    expect shift("0") == "{down}ok setup=4 state=ready"
+  })
+}
+
+test "a shift names the interference that it meets, and can be undone" with scenarios {
+  with_server(() => {
+    tuned = ask("a", "tune 1612MHz 4MHz 4").cut_text("ok ").0
+    expect not tuned.contains("rfi")
+    shifted = shift("3MHz")
+    expect shifted.contains(" db1=2 db2=17 ")
+    expect shifted.contains(
+      "\nrfi iridium sky=1616000000..1617000000 if2=65000000..66000000 channels=3..3\n"
+    )
+    expect ask("a", "wait") == "ok setup=2"
+    expect ask("a", "spectrum").lines()[3] == "channel 3 sky=1616500000 dbm=-23.4 rfi=iridium"
+    expect shift("-3MHz") == "{tuned}ok setup=3 state=locking ms_left=203"
+  })
+}
+
+test "a shift needs a tuning and one offset" with scenarios {
+  with_server(() => {
+    wait(each(0s, 30s))
+    expect ask("a", "shift 1kHz") == "error not_now: state=untuned"
+    tune_and_wait("1420MHz 4MHz 4")
+    for rest in ["", " - 1kHz", " --1kHz", " 0.5Hz", " 1kHz 2kHz"] {
+      answer = write_bytes("a", "shift{rest}\n", 1s)
+      expect answer.bytes().starts_with("error usage: shift OFFSET") and not answer.is_closed()
+    }
+
+    expect outcome("a", "status") == "ok setup=1 state=ready"
   })
 }
 

@@ -1,6 +1,7 @@
 // The one receiver that all clients share: how it's set, and when it can be used. Warm-up,
 // locking and recordings end at deadlines, so nothing has to run in the background.
 import sha256
+import ./band { Offset }
 import ./hardware { Oscillator }
 import ./lock { Lock, earliest_lock }
 import ./power { Gains, Overload, no_gain }
@@ -40,11 +41,11 @@ pub type Receiver {
     if @setup != old @setup { @setup?.number == (old self).next_number() }
   }
 
-  // Only a tuning touches the locks, and nothing moves the end of the warm-up.
-  claim every method except [tune] {
-    @setup?.first == (old @setup)?.first and @setup?.second == (old @setup)?.second
-  }
+  // Only a tuning touches lo1's lock, and only a tuning or a shift touches lo2's.
+  claim every method except [tune] { @setup?.first == (old @setup)?.first }
+  claim every method except [tune, shift] { @setup?.second == (old @setup)?.second }
 
+  // Nothing moves the end of the warm-up.
   claim every method {
     @warm_at == old @warm_at and @base_number == old @base_number
   }
@@ -178,6 +179,16 @@ pub fn Receiver.tune(edit self, tuning: Tuning, now: MonotonicTime) {
     first: relock(:lo1, @setup?.first, tuning.route.first.oscillator, start),
     second: relock(:lo2, @setup?.second, tuning.route.second.oscillator, start),
   }
+}
+
+// The gains are kept, so the moved band has to be taken at those.
+pub fn Receiver.shift(edit self, offset: Offset, now: MonotonicTime) {
+  if @recording is not none { fail Refusal.not_now(@state(now)) }
+  setup = @setup else fail Refusal.not_now(:untuned)
+  tuning = setup.tuning.shifted(offset)
+  @refuse_overload(tuning, setup.gains)
+  second = setup.second.moved_to(tuning.route.second.oscillator, max(now, @warm_at))
+  @setup = Setup { ..setup, number: setup.number + 1, tuning, second }
 }
 
 // An oscillator that moves is unlocked for its lock time, and no longer if it was at rest. One that
