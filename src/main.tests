@@ -795,6 +795,68 @@ test "a shift needs a tuning and one offset" with scenarios {
   })
 }
 
+test "says why a shift is refused, before any overload, and changes nothing" with scenarios {
+  (center, offset, reason) = each(
+    (1420, "-2GHz", "oscillator: lo2 makes 250000000..550000000 in steps of 1000"),
+    (1710, "1", "no_feed: that feed doesn't cover all of that band"),
+    (1420, "54MHz", "filter: if1=452000000..456000000 isn't within 345000000..455000000"),
+    (2590, "5MHz", "filter: if1=453000000..457000000 isn't within 345000000..455000000"),
+    (2590, "-8MHz", "mirror: the sky at 1700000000..1700000000 would land in the channels too"),
+  )
+  with_server(() => {
+    tune_and_wait("{center}MHz 4MHz 4")
+    if each(false, true) { report("x 0 4GHz -30") }
+    before = ask("a", "status")
+    expect shift(offset) == "error {reason}"
+    expect ask("a", "status") == before
+  })
+}
+
+// The report is in the first filter all along, and the shift brings it into the second.
+test "a shift into an overload is refused, and one out of it is taken" with scenarios {
+  with_server(() => {
+    tune_and_wait("1420MHz 4MHz 4")
+    expect outcome("a", "gain 20 30") == "ok setup=2 state=ready"
+    loud = "x 1485MHz 1486MHz -90"
+    refusal = "error overload: the sampler would get 7 dBm, and can take 0"
+
+    report(loud)
+    before = ask("a", "status")
+    expect shift("10MHz") == refusal
+    expect ask("a", "status") == before
+
+    withdraw("x")
+    expect setup_in(shift("10MHz")) == "3"
+    report(loud)
+    expect shift("0") == refusal
+    expect last_line(shift("-10MHz")) == "ok setup=4 state=locking ms_left=210"
+  })
+}
+
+test "clients that shift at once each start from the last one's settings" with scenarios {
+  with_server(() => {
+    tune_and_wait("1420MHz 4MHz 4")
+    offsets = ["1kHz", "20kHz", "300kHz"]
+    answers =
+      simulate(only: [], () => tasks.map_index(3, i => ask("client-{i}", "shift {offsets[i]}")))
+    expect answers.map(answer => setup_in(answer)).sorted() == ["2", "3", "4"]
+    status = ask("a", "status")
+    expect status.starts_with("band sky=1418321000..") and status.contains(" lo2=336321000 ")
+  })
+}
+
+test "when a recording and a shift race, just one wins" with scenarios {
+  with_server(() => {
+    tune_and_wait("1420MHz 4MHz 4")
+    lines = ["record 1 60", "shift 1"]
+    answers = simulate(only: [], () => tasks.map_index(2, i => outcome("client-{i}", lines[i])))
+    expect answers.count(answer => answer.starts_with("ok")) == 1
+
+    expected = if answers[1].starts_with("ok") { "2 state=ready" } else { "1 state=recording" }
+    expect outcome("a", "status").starts_with("ok setup={expected}")
+  })
+}
+
 const site_file: Text = "# site survey\n\n{fence}\n"
 
 test "a file's reports are made at each start, and it's never written" with scenarios {

@@ -68,6 +68,18 @@ test "an oscillator that's retuned as it slews goes on from where it has got to"
   expect receiver.state(start + 20100ms) == :locking(980ms + 500ms)
 }
 
+test "a shift doesn't hurry the warm-up or a lock" {
+  start = Clock.monotonic()
+  var receiver = Receiver(start + 30s, base_number: 0)
+  receiver.tune(hydrogen(), start)
+  receiver.shift(1000, start)
+  expect receiver.state(start + 30s) == :locking(1420ms)
+
+  receiver.shift(40_000_000, start + 40s)
+  receiver.shift(each(0, 499, -1000), start + 40010ms)
+  expect receiver.state(start + 40010ms) == :locking(230ms)
+}
+
 test "a recording holds the tuning until its last microsecond" {
   start = Clock.monotonic()
   var receiver = Receiver(start, base_number: 0)

@@ -19,6 +19,20 @@ fn ask(port: net.Port, command: Str) -> List<Text> {
   }
 }
 
+// The widest band in the most channels, flipped, follows a line for a thousand shifts.
+fn shift_largest_band(port: net.Port) {
+  _ = ask(port, "tune 1640MHz 95.993856MHz 4096")
+  _ = tasks.map_index(1000, max_tasks: 10, _ => ask(port, "shift -1001"))
+  _ = ask(port, "wait")
+  lines = ask(port, "spectrum")
+  for channel in 0..4096 {
+    sky = 1_687_985_210 - 1_001_000 - 23_436 * channel
+    if not lines[channel].starts_with("channel {channel} sky={sky} ") {
+      panic("a channel didn't move by the sum of the shifts")
+    }
+  }
+}
+
 // A hundred clients at once read the widest band in the most channels, flipped, during a recording.
 fn read_largest_spectrum(port: net.Port) {
   _ = ask(port, "tune 1640MHz 95.993856MHz 4096")
@@ -58,6 +72,7 @@ fn main() {
   if Exec.stream(server, :output)?.next() is none { panic("the server didn't start") }
 
   if ask(port, "feeds").size != 5 { panic("a client didn't get the four feeds") }
+  shift_largest_band(port)
   read_largest_spectrum(port)
   read_most_crowded_spectrum(port)
 
