@@ -80,6 +80,7 @@ pub fn run(edit receiver: Receiver, request: Command, new_key: Str, now: Monoton
       :shift(offset) => receiver.setup is some(setup)
         and before.setup is some(was)
         and setup.tuning == was.tuning.shifted(offset)
+        and setup.tuning.is_shift_of(was.tuning, offset)
         and setup.gains == was.gains
         and setup.first == was.first
         and is_timed_right(setup.second, was.second, max(now, before.warm_at))

@@ -183,6 +183,16 @@ pub fn Receiver.tune(edit self, tuning: Tuning, now: MonotonicTime) {
 
 // The gains are kept, so the moved band has to be taken at those.
 pub fn Receiver.shift(edit self, offset: Offset, now: MonotonicTime) {
+  claim if (old @recording) is none
+      and (old @setup) is some(was)
+      and was.tuning.shifted(offset) returns moved
+      and @can_take(moved, was.gains) {
+    lock = was.second.moved_to(moved.route.second.oscillator, max(now, @warm_at))
+    succeeds and @setup == Setup { ..was, number: was.number + 1, tuning: moved, second: lock }
+  } else {
+    fails
+  }
+
   if @recording is not none { fail Refusal.not_now(@state(now)) }
   setup = @setup else fail Refusal.not_now(:untuned)
   tuning = setup.tuning.shifted(offset)

@@ -24,6 +24,10 @@ pub fn Route.via(self, first: Conversion, second: Conversion) -> Route {
 
 // Moves lo2 after a band that has moved on the sky, to keep its place in if2 as nearly as it can.
 pub fn Route.following(self, offset: Offset) -> Route {
+  // It moves by the offset's size, to the nearest kilohertz, with a half going up.
+  spec distance = (result.second.oscillator - @second.oscillator).abs()
+  claim distance % 1000 == 0 and -500 < distance - offset.abs() <= 500
+
   rounded = offset.sign() * Oscillator.lo2.nearest_step(offset.abs())
 
   // On either side of the band in if1, lo2 keeps its distance by going the same way.

@@ -63,12 +63,40 @@ pub fn Tuning.new(slice: Slice, route: Route) -> Tuning {
 
 // The same channels, `offset` higher on the sky, with only lo2 following.
 pub fn Tuning.shifted(self, offset: Offset) -> Tuning {
+  claim if succeeds {
+    result.is_shift_of(self, offset) and result.route == @route.following(offset)
+  }
+
+  // The band keeps its place in if2, to within half of lo2's step.
+  claim if succeeds {
+    (result.sampled_band().low - @sampled_band().low).abs() <= 500
+  }
+
+  // A shift is only refused if the moved settings wouldn't be clean.
+  claim if Hz.of(@slice.center + offset) is some(center)
+      and is_clean(Slice { ..@slice, center }, @route.following(offset)) {
+    succeeds
+  }
+
   route = @route.following(offset)
 
   // The flaws come in Tuning.new's order, even for a center that no slice can have.
   if not Oscillator.lo2.can_make(route.second.oscillator) { fail Flaw.unreachable(:lo2) }
   center = Hz.of(@slice.center + offset) else fail Flaw.outside_feed
   Tuning(Slice { ..@slice, center }, route)
+}
+
+// Every channel has moved by exactly `offset`, and lo2 is the only setting that has changed.
+pub spec fn Tuning.is_shift_of(self, was: Tuning, offset: Int) -> Bool {
+  @slice.center == was.slice.center + offset
+    and @slice.width == was.slice.width
+    and @slice.channels == was.slice.channels
+    and @route.feed == was.route.feed
+    and @route.first == was.route.first
+    and @route.second.conversion == was.route.second.conversion
+    and every channel in 0..@slice.channels {
+      @sky_center(channel) == was.sky_center(channel) + offset
+    }
 }
 
 pub fn Tuning.sampled_band(self) -> Band {
