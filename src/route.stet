@@ -1,5 +1,5 @@
 // A way from the sky to the sampler, and the mirror bands that the same settings let in.
-import ./band { Band, Offset }
+import ./band { Band, Hz, Offset }
 import ./hardware { Feed, Oscillator, first_filter, second_filter }
 import ./mixer { Conversion, Mixer }
 import ./physics { Signal, arrives, is_within }
@@ -27,6 +27,16 @@ pub fn Route.following(self, offset: Offset) -> Route {
   // It moves by the offset's size, to the nearest kilohertz, with a half going up.
   spec distance = (result.second.oscillator - @second.oscillator).abs()
   claim distance % 1000 == 0 and -500 < distance - offset.abs() <= 500
+
+  // Nothing else changes, and the sky that each sampled frequency comes from follows the offset.
+  claim result.feed == @feed
+    and result.first == @first
+    and result.second.conversion == @second.conversion
+  claim if @second.conversion is not :sum {
+    every sampled: Hz {
+      (result.sky_frequency(sampled) - @sky_frequency(sampled) - offset).abs() <= 500
+    }
+  }
 
   rounded = offset.sign() * Oscillator.lo2.nearest_step(offset.abs())
 
