@@ -125,26 +125,31 @@ A stage is overloaded if `if1_dbm` is over -10, or `if2_dbm` is over 0. Any othe
 
 ## What's proved, and what's tested
 
-Proved, for ideal mixers and filters as src/physics.stet describes them. The numbers are those of the rules in NOTES.md.
+These rules are proved for ideal mixers and filters, as src/physics.stet describes them, and are numbered as in NOTES.md. Working out a power level is only tested. So where a rule speaks of an overload or of `if1_dbm`, the proof takes the program's own levels as right.
 1. **Frequencies.** The channels share the band out equally, flipped or not. A signal at a channel's sky frequency lands exactly on its center, and no other signal does. The spectrum prints that frequency for every channel, in order.
-2. **The band.** A tuning is for exactly the center, width and channels that were asked for. All of the band passes every filter, and the oscillators can make their settings. A `plan` or `tune` is only refused if its channels are uneven, if the settings that it gives aren't clean, if it gives none and none are, or if the settings given or chosen overload a stage at gains 0 0. A `tune` is also refused during a recording.
+2. **The band.** A tuning has exactly the center, width and channels that you asked for. All of the band passes every filter, and the oscillators can make their settings. A `plan` or `tune` is refused only if:
+   - its channels are uneven,
+   - the settings that you give aren't clean, or you give none and no clean ones exist,
+   - the settings, given or chosen, overload a stage at gains 0 0, or
+   - it's a `tune` during a recording.
 3. **Mirrors.** No tuning, chosen, given or shifted, lets a mirror into any channel.
-4. **Recordings.** The settings can't change during one, and only its key or its time ends it. The key is 16 random bytes, and no later reply depends on it, short of a right guess.
-5. **Warm-up and locking.** A spectrum is only made when the receiver is warm and locked. A recording starts exactly when it's warm, locked, not overloaded, not already recording, and has the setup that was named. An oscillator that moves is unlocked for its lock time, and no series of tunings and shifts locks it sooner than going straight there would. No other command touches a lock.
-6. **Interference.** A channel of the spectrum names the listed interferers that overlap it, built in or reported, and no others. The `rfi` lines of `plan`, `tune`, `gain` and `status` give just the same channels. The list is in order, has no name twice and keeps every built-in interferer. Only `rfi add` and `rfi remove` change it, by just the one report, and they're never refused for the receiver's state.
-7. **Overload.** No spectrum is made, and no recording starts, while a level is over its limit with the interferers then listed. `status` says `overloaded=true` exactly then. Working out the levels is only tested.
-8. **Choosing.** No clean setting has a lower `if1_dbm` at gains 0 0 than the one that's chosen, and rules 2 and 3 hold whatever is reported.
-9. **Shifting.** A shift moves every channel's sky frequency by exactly its offset. lo2 moves by the offset's size to the nearest kilohertz, with a half going up, and one shift moves the band in if2 by 500 Hz at most. A shift is refused if the receiver is untuned or recording, or if a stage would be overloaded afterward, and otherwise only if the moved settings aren't clean.
-10. **What a shift keeps.** It never changes the feed, lo1 or its lock, mix1, mix2, the channel count, the width or a gain.
+4. **Recordings.** The settings can't change during a recording. While the server runs, only the recording's key or its time ends it, but a restart ends it too. The key is 16 random bytes, and no later reply gives any of it away, unless a client guesses all of it.
+5. **Warm-up and locking.** You only get a spectrum when the receiver is warm and locked. `record` succeeds exactly when the receiver is warm, locked, not overloaded, not already recording, and has the setup that you named. An oscillator that moves is unlocked for at least its lock time, and moving it in several hops never locks it sooner than going straight there. Only `tune` and `shift` touch a lock.
+6. **Interference.** A channel of the spectrum names the listed interferers that overlap it, built in or reported, and no others. The `rfi` lines of `plan`, `tune`, `shift`, `gain` and `status` give just the same channels. The list of interferers is in order, has no name twice and keeps every built-in one. While the server runs, only `rfi add` and `rfi remove` change it, each by just its one report, and they work in any state.
+7. **Overload.** You get no spectrum, and no recording starts, while a stage is overloaded, counting the interferers listed at that moment. `status` says `overloaded=true` exactly then. A report can still overload a recording that has already started.
+8. **Choosing.** When the receiver chooses the settings, no clean ones have a lower `if1_dbm` at gains 0 0. Rules 2 and 3 hold whatever is reported.
+9. **Shifting.** A shift moves every channel's sky frequency by exactly its offset. lo2 moves by the offset's size to the nearest kilohertz, with a half going up. Each shift moves the band in if2 by 500 Hz at most, though that can add up over many. A shift is refused exactly when the receiver is untuned or recording, the moved settings aren't clean, or a stage would be overloaded afterward.
+10. **What a shift keeps.** A shift never changes the feed, lo1 or its lock, mix1, mix2, the channel count, the width or a gain.
 
 It's also proved that a `tune`, `shift`, `gain`, `record` or `stop` that succeeds has done what it asked, and that nothing else changes the settings, not even a refused command. Locks and recordings are judged by the clock's time.
 
-The proofs start from a command that has been read, and end at the text of its reply. They cover the calls that return, and don't rule out a panic. They take the hardware's figures and the built-in interferers as given. The proof about the key (src/secrecy.stet) says nothing of how long a reply takes.
+The proofs start once a command has been read, and end at the text of its reply, apart from the lines listed below. They don't rule out a panic, and they take the hardware's figures and the built-in interferers as given. The proof about the key (src/secrecy.stet) says nothing of how long a reply takes.
 
 Only tested:
 - That the hardware's figures and the built-in interferers are those on this page, and how long the warm-up is.
 - Reading commands and the `--interferers` file, running and answering each command just once, and clients that act at once.
-- The `feed`, `band`, `stage`, `output`, `gain`, `interferer` and `ok` lines, the order of a channel's names, which refusal comes first, the reason and advice that it gives, and how long `wait` waits.
+- What's printed in the `feed`, `band`, `stage`, `output`, `gain`, `interferer` and `ok` lines, and the order of a channel's names.
+- Which refusal comes first, the reason and advice that it gives, and how long `wait` waits.
 - That a setup's number from before a restart is refused.
 - How a tie between the quietest settings is broken.
 - That the second stage is never the only one overloaded, at gains 0 0 or at chosen gains. So `plan` and `tune` only refuse a band as an overload if all its clean settings are, and a new tuning is never overloaded.
