@@ -132,13 +132,13 @@ These rules are proved for ideal mixers and filters, as src/physics.stet describ
    - the settings that you give aren't clean, or you give none and no clean ones exist,
    - the settings, given or chosen, overload a stage at gains 0 0, or
    - it's a `tune` during a recording.
-3. **Mirrors.** No tuning, chosen, given or shifted, lets a mirror into any channel.
+3. **Mirrors.** No tuning, chosen, given or shifted, lets a mirror into any channel. Settings that would bring your own band in twice are refused as a mirror too, but that's only tested.
 4. **Recordings.** The settings can't change during a recording. While the server runs, only the recording's key or its time ends it, but a restart ends it too. The key is 16 random bytes, and no later reply gives any of it away, unless a client guesses all of it.
 5. **Warm-up and locking.** You only get a spectrum when the receiver is warm and locked. `record` succeeds exactly when the receiver is warm, locked, not overloaded, not already recording, and has the setup that you named. An oscillator that moves is unlocked for at least its lock time, and moving it in several hops never locks it sooner than going straight there. Only `tune` and `shift` touch a lock.
 6. **Interference.** A channel of the spectrum names the listed interferers that overlap it, built in or reported, and no others. The `rfi` lines of `plan`, `tune`, `shift`, `gain` and `status` give just the same channels. The list of interferers is in order, has no name twice and keeps every built-in one. While the server runs, only `rfi add` and `rfi remove` change it, each by just its one report, and they work in any state.
 7. **Overload.** You get no spectrum, and no recording starts, while a stage is overloaded, counting the interferers listed at that moment. `status` says `overloaded=true` exactly then. A report can still overload a recording that has already started.
 8. **Choosing.** When the receiver chooses the settings, no clean ones have a lower `if1_dbm` at gains 0 0. Rules 2 and 3 hold whatever is reported.
-9. **Shifting.** A shift moves every channel's sky frequency by exactly its offset. lo2 moves by the offset's size to the nearest kilohertz, with a half going up. Each shift moves the band in if2 by 500 Hz at most, though that can add up over many. A shift is refused exactly when the receiver is untuned or recording, the moved settings aren't clean, or a stage would be overloaded afterward.
+9. **Shifting.** A shift moves every channel's sky frequency by exactly its offset. lo2 moves by the offset's size to the nearest kilohertz, with a half going up. Each shift moves the band in if2 by 500 Hz at most, though that can add up over many. A shift is refused if the receiver is untuned or recording, or if a stage would be overloaded afterward. Otherwise it's only refused if the moved settings aren't clean.
 10. **What a shift keeps.** A shift never changes the feed, lo1 or its lock, mix1, mix2, the channel count, the width or a gain.
 
 It's also proved that a `tune`, `shift`, `gain`, `record` or `stop` that succeeds has done what it asked, and that nothing else changes the settings, not even a refused command. Locks and recordings are judged by the clock's time.
