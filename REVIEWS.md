@@ -17,3 +17,23 @@ I saw each of these. They follow README.md, NOTES.md or the ticket, but could hu
 4. **A lost key holds the receiver for up to a day.** Anyone who can reach the port can start a recording, and only a restart frees it sooner. That loses the reports too. Should an operator be able to end one?
 5. **A shift into an overload is refused** (the open question in NOTES.md). After `tune 1420MHz 4MHz 4`, `gain 10 30` and `rfi add y 1483MHz 1484MHz -80`, `shift 5MHz` gets `overload`, though the report is far from the channels. The line can't be followed without changing the gains.
 6. **Small shifts walk the band across if2,** since each is rounded by itself, as the ticket asks. After `tune 1420MHz 95.99MHz 1`, the eleventh `shift 499` gets `filter`, where moving lo2 would have kept the band in.
+
+## 2027-01-08, at 0c54388: no bug found in a second look
+
+### What I tried, on the built server
+I kept to what the review above left out, which was mostly timing and connections.
+- About 1,100 replies to `tune`, `shift`, `gain` and `status`, sent cold, in mid-slew and at rest, against a separate model of the lock times. `ms_left` agreed to 3 ms, and `wait` to 2 ms. A recording of 1 s ended on time. I also tried `--warm-up` from 1 µs to a thousand years.
+- `plan` at every 250 kHz up to 3.6 GHz, in four widths. It only refused bands outside the feeds, and in the gap near 2.6 GHz. A few centers inside the range that NOTES.md gives for that gap do tune, such as 2602 MHz at 2 Hz wide, and rightly so.
+- 2,600 random tunings, each given back as my own settings, and then shifted there and back where the shift was taken. Each came back the same.
+- Commands sent ahead of their replies: before a half close, a reset, a blank line or one that's too long. A key still arrived when the next line closed the connection.
+- Floods of up to 5 million commands from one client. Other clients that were connected got their answers within 15 ms. New ones waited up to 5 s, and 300 abandoned `wait`s under a low limit on files got their address `full` until the warm-up ended. Both are the listener's way of holding off callers.
+- A silent client, half a line left hanging, and a command typed over a minute.
+- Decimal commas, `mhz`, a Unicode minus, a no-break space, tabs, and reports named `ok`, `error` and `add`.
+- `--interferers` with UTF-16, Latin-1, CR alone, NULs at the end, a built-in name, and 100 and 101 reports.
+
+### For the owner to decide
+I saw each of these. No rule forbids them, but they could hurt a user. The numbers go on from those above.
+
+7. **A client that has gone can still start a recording.** After `tune 1420MHz 4MHz 4`, send `wait` and `record S 86400` together, and disconnect while it's locking, as a script stopped by Ctrl-C would. `status` says `locking` then, and `recording` two seconds later. Nobody got the key, so the receiver is held for a day (question 4). A `tune` sent behind a `wait` also runs, even after a reset. Should the commands behind a `wait` be dropped when their client has gone? A client that only half closes relies on their being run.
+8. **Following a line means letting go of the receiver, and `shift` moves whatever band it finds.** A recording refuses `shift`, so each nudge takes `stop`, `shift`, `wait` and `record`. I stopped a recording of 1420 MHz, and a second client sent `tune 1666MHz 4MHz 4`. My `shift 25kHz` then moved their band, and `record` took the shift's setup number and recorded 1664.025–1668.025 MHz. Each of those answered `ok`, so I'd have had to read the shift's `band` line, or notice a skipped number. README.md says that the number keeps me from recording someone else's change by accident, but here it doesn't. Should `shift` and `gain` be able to name the setup that they start from?
+9. **A file whose lines end in CR alone can load no reports, without warning.** With `# survey`, CR, `fence 1470MHz 1471MHz -50`, CR, the whole file is one comment, and the server starts without the fence. Such files are rare now. Should a CR inside a line be refused?
