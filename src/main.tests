@@ -13,6 +13,11 @@ fn with_server(scenario: fn()) {
   scenarios.run(main, settings: ["--listen", "127.0.0.1:8090"], scenario)
 }
 
+fn with_warm_server(scenario: fn()) {
+  Random.below.answer_next(0)
+  scenarios.run(main, settings: ["--listen", "127.0.0.1:8090", "--warm-up", "0s"], scenario)
+}
+
 // Sends a line on the named connection, which stays open, and returns what arrives within a minute,
 // without its last newline. A reply takes 100 ms of simulated time.
 fn ask(connection: Str, line: Str) -> Text {
@@ -854,6 +859,45 @@ test "when a recording and a shift race, just one wins" with scenarios {
 
     expected = if answers[1].starts_with("ok") { "2 state=ready" } else { "1 state=recording" }
     expect outcome("a", "status").starts_with("ok setup={expected}")
+  })
+}
+
+fn changed_to(setup: Str) -> Text { "error setup_changed: the receiver now has setup={setup}" }
+
+test "a shift or a gain from my setup doesn't touch someone else's band" with scenarios {
+  with_warm_server(() => {
+    expect setup_in(ask("a", "tune 1420MHz 4MHz 4")) == "1"
+    expect setup_in(ask("b", "tune 1666MHz 4MHz 4")) == "2"
+    for line in ["shift 25kHz", "shift 1GHz", "gain 20 10", "gain 30 30", "gain auto"] {
+      expect ask("a", "{line} from 1") == changed_to("2")
+    }
+
+    expect ask("a", "shift 1GHz from 2").starts_with("error oscillator: ")
+    expect ask("a", "gain 30 30 from 2").starts_with("error overload: ")
+    shifted = ask("a", "shift 25kHz from 2")
+    expect shifted.starts_with("band sky=1664025000..1668025000 feed=l\n")
+    expect setup_in(shifted) == "3"
+    expect ask("a", "shift 25kHz from 2") == changed_to("3")
+    expect ask("a", "gain 20 10 from 3").contains("\ngain db1=20 db2=10 if1_dbm=-32 if2_dbm=-29\n")
+  })
+}
+
+test "usage and not_now come before setup_changed" with scenarios {
+  with_warm_server(() => {
+    expect ask("a", "shift 1kHz from 5") == "error not_now: state=untuned"
+    tune_and_wait("1420MHz 4MHz 4")
+    malformed = [
+      "shift 1kHz 1", "shift 1kHz from", "shift 1kHz from -1", "gain 20 from 1",
+      "gain auto from 1 1", "gain 31 0 from 2",
+    ]
+    for line in malformed { expect ask("a", line).starts_with("error usage: ") }
+
+    _ = key_in(ask("a", "record 1 60"))
+    for line in ["shift 1kHz", "gain 20 10", "gain auto"] {
+      for setup in [1, 2] {
+        expect ask("a", "{line} from {setup}").starts_with("error not_now: state=recording ")
+      }
+    }
   })
 }
 
