@@ -14,8 +14,8 @@ pub type Command =
   | feeds
   | plan(Request)
   | tune(Request)
-  | shift(Offset)
-  | gain(Gains?)
+  | shift(offset: Offset, from: Int?)
+  | gain(wanted: Gains?, from: Int?)
   | status
   | wait
   | spectrum
@@ -24,6 +24,15 @@ pub type Command =
   | rfi_add(Report)
   | rfi_remove(name: Text)
   | rfi_list
+
+pub spec fn Command.named_setup(self) -> Int? {
+  match self {
+    :shift(_, from) | :gain(_, from) => from
+    :record(setup, _) => setup
+    :feeds | :plan(_) | :tune(_) | :status | :wait | :spectrum | :stop(_) => none
+    :rfi_add(_) | :rfi_remove(_) | :rfi_list => none
+  }
+}
 
 pub type BadLine = unknown_command | usage(Text)
 
@@ -65,10 +74,10 @@ fn parse_arguments(verb: Verb, arguments: [Str]) -> Command? {
     (:feeds, []) => :feeds
     (:plan, _) => :plan(try parse_request(arguments))
     (:tune, _) => :tune(try parse_request(arguments))
-    (:shift, [offset]) => :shift(try parse_offset(offset))
-    (:gain, ["auto"]) => :gain(none)
+    (:shift, [offset]) => :shift(try parse_offset(offset), none)
+    (:gain, ["auto"]) => :gain(none, none)
     (:gain, [first, second]) =>
-      :gain(Gains { first: try parse_gain(first), second: try parse_gain(second) })
+      :gain(Gains { first: try parse_gain(first), second: try parse_gain(second) }, none)
     (:status, []) => :status
     (:wait, []) => :wait
     (:spectrum, []) => :spectrum

@@ -46,7 +46,7 @@ test "gains and recordings read exactly as they're written" (
   setup: Size,
   seconds: RecordingSeconds,
 ) {
-  expect parse("gain {gains.first} {gains.second}") == :gain(gains)
+  expect parse("gain {gains.first} {gains.second}") == :gain(gains, none)
   expect parse("record {setup} {seconds}") == :record(setup, seconds)
 }
 
@@ -66,9 +66,9 @@ test "refuses a frequency that isn't whole, in range and in a known unit" {
 
 test "an offset reads exactly, with either sign or none" (size: Hz) {
   for word in ["{size}", "{size}Hz", "{size}e-3kHz", "{size}e-6MHz", "{size}.0e-9GHz"] {
-    expect parse("shift {word}") == :shift(size)
-    expect parse("shift +{word}") == :shift(size)
-    expect parse("shift -{word}") == :shift(-size)
+    expect parse("shift {word}") == :shift(size, none)
+    expect parse("shift +{word}") == :shift(size, none)
+    expect parse("shift -{word}") == :shift(-size, none)
   }
 }
 

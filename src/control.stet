@@ -21,11 +21,14 @@ pub fn run(edit receiver: Receiver, request: Command, new_key: Str, now: Monoton
   claim if running is not none { receiver.setup == before.setup }
 
   // Only a `tune`, `shift` or `gain` that succeeds changes the settings. It takes the next number.
-  claim if succeeds and request is :tune(_) | :shift(_) | :gain(_) {
+  claim if succeeds and request is :tune(_) | :shift(_, _) | :gain(_, _) {
     receiver.setup?.number == before.next_number()
   } else {
     receiver.setup == before.setup
   }
+
+  // A command that names a setup is refused, and so changes nothing, unless that one is in force.
+  claim if request.named_setup() is some(number) and before.setup?.number != number { fails }
 
   claim receiver.warm_at == before.warm_at
 
@@ -47,11 +50,11 @@ pub fn run(edit receiver: Receiver, request: Command, new_key: Str, now: Monoton
     :tune(wanted) => running is none
       and planner.plan(wanted, listed) returns tuning
       and before.can_take(tuning, no_gain)
-    :shift(offset) => running is none
+    :shift(offset, _) => running is none
       and before.setup is some(setup)
       and setup.tuning.shifted(offset) returns tuning
       and before.can_take(tuning, setup.gains)
-    :gain(wanted) => running is none
+    :gain(wanted, _) => running is none
       and before.setup is some(setup)
       and before.can_take(setup.tuning, wanted else power.choose_gains(setup.tuning.route, listed))
     :wait => before.settled_setup(now) succeeds
@@ -77,7 +80,7 @@ pub fn run(edit receiver: Receiver, request: Command, new_key: Str, now: Monoton
         and is_timed_right(setup.first, before.setup?.first, max(now, before.warm_at))
         and is_timed_right(setup.second, before.setup?.second, max(now, before.warm_at))
         and result == reply.status(receiver, now)
-      :shift(offset) => receiver.setup is some(setup)
+      :shift(offset, _) => receiver.setup is some(setup)
         and before.setup is some(was)
         and setup.tuning == was.tuning.shifted(offset)
         and setup.tuning.is_shift_of(was.tuning, offset)
@@ -85,7 +88,7 @@ pub fn run(edit receiver: Receiver, request: Command, new_key: Str, now: Monoton
         and setup.first == was.first
         and is_timed_right(setup.second, was.second, max(now, before.warm_at))
         and result == reply.status(receiver, now)
-      :gain(wanted) => receiver.setup is some(setup)
+      :gain(wanted, _) => receiver.setup is some(setup)
         and before.setup is some(was)
         and setup.gains == (wanted else power.choose_gains(was.tuning.route, listed))
         and setup.tuning == was.tuning
@@ -119,11 +122,11 @@ pub fn run(edit receiver: Receiver, request: Command, new_key: Str, now: Monoton
       receiver.tune(planner.plan(wanted, receiver.survey.interferers), now)
       reply.status(receiver, now)
     }
-    :shift(offset) => {
+    :shift(offset, _) => {
       receiver.shift(offset, now)
       reply.status(receiver, now)
     }
-    :gain(wanted) => {
+    :gain(wanted, _) => {
       receiver.set_gains(wanted, now)
       reply.status(receiver, now)
     }
