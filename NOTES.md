@@ -14,6 +14,7 @@
 8. When the receiver chooses for me, no clean setting has a lower `if1_dbm` at gains 0 0, and avoiding interference never lets in a mirror or cuts my band.
 9. A shift that succeeds moves every channel's sky frequency by exactly its offset.
 10. A shift never changes the feed, lo1, the channel count, the width or a gain.
+11. A command that names a setup changes nothing unless that setup is in force.
 
 ## Other rules
 - The planner takes the clean setting with the lowest `if1_dbm` at gains 0 0, in whole dBm. On a tie it prefers the band that's best centered in the first filter, then an unflipped band, then the lower feed, and last the lower lo1.
@@ -27,7 +28,7 @@
 - Every `tune`, `shift` or `gain` that succeeds gets the next setup number, even if the settings are the same. At each start the numbers begin from a random point below a billion, so one from before a restart has about one chance in a billion of naming the setup in force.
 - `tune` chooses the gains afresh, and aims for 12 dB of headroom. Gains are refused if they'd give the second mixer over −10 dBm, or the sampler over 0 dBm.
 - `plan`, `tune` and `gain auto` get `overload` if a stage would be over its limit even at gains 0 0. Every other refusal comes before an `overload`.
-- A `shift` gets `not_now` if the receiver is untuned or recording, whatever its offset. Otherwise it gets the first that applies of `oscillator`, `no_feed`, `filter`, `mirror` and `overload`. No feed covers a band below 0 Hz.
+- A `shift` gets `not_now` if the receiver is untuned or recording, whatever its offset. Otherwise it gets the first that applies of `setup_changed`, `oscillator`, `no_feed`, `filter`, `mirror` and `overload`. No feed covers a band below 0 Hz.
 - A `shift` is judged by where it ends. One that clears an overload is taken, and one that doesn't is refused, even `shift 0`.
 - A tuned receiver takes a `shift` while it's warming up or locking.
 - An offset has one sign at most, so `-+1kHz` and `--0` get `usage`. So does one over 1 THz, like any frequency.

@@ -85,8 +85,8 @@ The power is at the feed, spread evenly over the band. A test holds the program 
 | `feeds` | Lists the feeds. |
 | `tune CENTER WIDTH CHANNELS` | Chooses settings and applies them. To give your own, add `FEED LO1 MIX1 LO2 MIX2`. |
 | `plan …` | Takes the same arguments, and shows the settings and the interference without changing anything. |
-| `shift OFFSET` | Moves the band in force by OFFSET on the sky, as in `shift -30kHz`. Only lo2 follows. |
-| `gain DB1 DB2`, `gain auto` | Sets the gains, each from 0 to 30 dB, or chooses them again. |
+| `shift OFFSET` | Moves the band in force by OFFSET on the sky, as in `shift -30kHz`. Only lo2 follows. It may end with `from SETUP`. |
+| `gain DB1 DB2`, `gain auto` | Sets the gains, each from 0 to 30 dB, or chooses them again. Either may end with `from SETUP`. |
 | `status` | Shows the settings, and the state: `warming`, `untuned`, `locking`, `ready` or `recording`. |
 | `wait` | Answers once the warm-up and locking that are under way have ended. It names the setup then in force, which may be someone else's. |
 | `spectrum` | Gives each channel's center on the sky, its power and its interferers, in the sampler's order. |
@@ -95,6 +95,8 @@ The power is at the feed, spread evenly over the band. A test holds the program 
 | `rfi add NAME LOW HIGH DBM` | Reports an interferer, for all clients. |
 | `rfi remove NAME` | Withdraws a report. A built-in interferer can't be removed. |
 | `rfi list` | Gives `interferer NAME sky=LOW..HIGH dbm=DBM origin=built_in`, or `origin=reported`, for each. |
+
+A command that names a SETUP gets `setup_changed` unless that's the setup in force. That comes after `usage` and `not_now`, and before every other refusal. Without `from`, `shift` and `gain` change whatever is in force, even if it's someone else's.
 
 A frequency is in hertz, or has a unit (`Hz`, `kHz`, `MHz` or `GHz`), and must come to whole hertz. It may have a decimal point or an exponent, as in `1.42e9`. A band can be up to 96 MHz wide, in 1 to 4096 channels. Each channel must be an even number of hertz wide, so that its center is whole.
 
@@ -107,6 +109,22 @@ OFFSET is a frequency, with an optional `+` or `-` directly before it. `-` moves
 lo2 moves by OFFSET's size, rounded to the nearest kilohertz with a half going up, in the direction that keeps the band's place in if2, and then locks as usual. Each shift starts from the settings in force, so shifts add up, and so does what the rounding leaves over in if2. A later `tune` starts afresh.
 
 A shift gets `not_now` if the receiver is untuned or recording. It gets `oscillator`, `no_feed`, `filter` or `mirror` if the moved settings wouldn't be clean.
+
+### Following a line
+
+A recording refuses `shift`, so each nudge lets go of the receiver, and someone else may retune it. Shift `from` the setup that you were recording, and record the one that your `shift` gave. Don't take the number from `wait` or `status`, since theirs may be someone else's.
+
+    > stop 9f0c4e7a51b2d8366e1fa0c47d93b5e2
+    ok
+    > shift 25kHz from 603418227
+    …
+    ok setup=603418228 state=locking ms_left=201
+    > wait
+    ok setup=603418228
+    > record 603418228 600
+    ok key=27d1b96c03e84fa5c8720b3e6d41f9a8
+
+If the `shift` or the `record` gets `setup_changed`, the settings are no longer yours, so `tune` again.
 
 ## Reports
 
@@ -138,8 +156,9 @@ These rules are proved for ideal mixers and filters, as src/physics.stet describ
 6. **Interference.** A channel of the spectrum names the listed interferers that overlap it, built in or reported, and no others. The `rfi` lines of `plan`, `tune`, `shift`, `gain` and `status` give just the same channels. The list of interferers is in order, has no name twice and keeps every built-in one. While the server runs, only `rfi add` and `rfi remove` change it, each by just its one report, and they work in any state.
 7. **Overload.** You get no spectrum, and no recording starts, while a stage is overloaded, counting the interferers listed at that moment. `status` says `overloaded=true` exactly then. A report can still overload a recording that has already started.
 8. **Choosing.** When the receiver chooses the settings, no clean ones have a lower `if1_dbm` at gains 0 0. Rules 2 and 3 hold whatever is reported.
-9. **Shifting.** A shift moves every channel's sky frequency by exactly its offset. lo2 moves by the offset's size to the nearest kilohertz, with a half going up. Each shift moves the band in if2 by 500 Hz at most, though that can add up over many. A shift is refused if the receiver is untuned or recording, or if a stage would be overloaded afterward. Otherwise it's only refused if the moved settings aren't clean.
+9. **Shifting.** A shift moves every channel's sky frequency by exactly its offset. lo2 moves by the offset's size to the nearest kilohertz, with a half going up. Each shift moves the band in if2 by 500 Hz at most, though that can add up over many. A shift is refused if the receiver is untuned or recording, if it names a setup that isn't in force, or if a stage would be overloaded afterward. Otherwise it's only refused if the moved settings aren't clean.
 10. **What a shift keeps.** A shift never changes the feed, lo1 or its lock, mix1, mix2, the channel count, the width or a gain.
+11. **Naming a setup.** A `record`, or a `shift` or `gain` with `from`, is refused and changes nothing unless the setup that it names is in force.
 
 It's also proved that a `tune`, `shift`, `gain`, `record` or `stop` that succeeds has done what it asked, and that nothing else changes the settings, not even a refused command. Locks and recordings are judged by the clock's time.
 

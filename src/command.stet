@@ -46,8 +46,8 @@ table Verb | usage: Text {
   feeds    | "feeds"
   plan     | "plan {request_usage}"
   tune     | "tune {request_usage}"
-  shift    | "shift OFFSET, in whole hertz, with an optional + or - directly before it"
-  gain     | "gain auto, or gain DB1 DB2 with each from 0 to {max_gain}"
+  shift    | "shift OFFSET [from SETUP], where OFFSET is in whole hertz, with an optional + or - directly before it"
+  gain     | "gain auto [from SETUP], or gain DB1 DB2 [from SETUP] with each gain from 0 to {max_gain}"
   status   | "status"
   wait     | "wait"
   spectrum | "spectrum"
@@ -75,14 +75,17 @@ fn parse_arguments(verb: Verb, arguments: [Str]) -> Command? {
     (:plan, _) => :plan(try parse_request(arguments))
     (:tune, _) => :tune(try parse_request(arguments))
     (:shift, [offset]) => :shift(try parse_offset(offset), none)
+    (:shift, [offset, "from", setup]) => :shift(try parse_offset(offset), try parse_setup(setup))
     (:gain, ["auto"]) => :gain(none, none)
-    (:gain, [first, second]) =>
-      :gain(Gains { first: try parse_gain(first), second: try parse_gain(second) }, none)
+    (:gain, ["auto", "from", setup]) => :gain(none, try parse_setup(setup))
+    (:gain, [first, second]) => :gain(try parse_gains(first, second), none)
+    (:gain, [first, second, "from", setup]) =>
+      :gain(try parse_gains(first, second), try parse_setup(setup))
     (:status, []) => :status
     (:wait, []) => :wait
     (:spectrum, []) => :spectrum
     (:record, [setup, seconds]) =>
-      :record(try setup.parse_digits(10), try RecordingSeconds.of(try seconds.parse_digits(10)))
+      :record(try parse_setup(setup), try RecordingSeconds.of(try seconds.parse_digits(10)))
     (:stop, [key]) => :stop(key)
     (:rfi, ["add", ..]) => :rfi_add(try parse_report(arguments[1..]))
     (:rfi, ["remove", name]) => :rfi_remove(name)
@@ -90,6 +93,8 @@ fn parse_arguments(verb: Verb, arguments: [Str]) -> Command? {
     else => none
   }
 }
+
+fn parse_setup(word: Str) -> Int? { word.parse_digits(10) }
 
 fn parse_request(words: [Str]) -> Request? {
   [center, width, channels, ..] = words else return none
@@ -125,6 +130,10 @@ fn parse_offset(word: Str) -> Offset? {
   if unsigned.starts_with("+") or unsigned.starts_with("-") { return none }
   size = try parse_frequency(unsigned)
   if is_down { -size } else { size }
+}
+
+fn parse_gains(first: Str, second: Str) -> Gains? {
+  Gains { first: try parse_gain(first), second: try parse_gain(second) }
 }
 
 fn parse_gain(word: Str) -> Gain? { Gain.of(try word.parse_digits(10)) }

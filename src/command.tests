@@ -50,6 +50,18 @@ test "gains and recordings read exactly as they're written" (
   expect parse("record {setup} {seconds}") == :record(setup, seconds)
 }
 
+test "a shift or a gain reads its setup exactly" (offset: Offset, gains: Gains, setup: Size) {
+  expect parse("shift {offset} from {setup}") == :shift(offset, setup)
+  expect parse("gain {gains.first} {gains.second} from {setup}") == :gain(gains, setup)
+  expect parse("gain auto from 00{setup}") == :gain(none, setup)
+}
+
+test "a setup's number is only digits, in every command that names one" {
+  setup = each("", "+1", "-1", "1.0", "1e0", "setup=1", "9223372036854775808", "1 from 1")
+  expect parse("record {setup} 60") fails :usage(_)
+  expect parse("{each("shift 1", "gain 5 5", "gain auto")} from {setup}") fails :usage(_)
+}
+
 test "refuses a frequency that isn't whole, in range and in a known unit" {
   word = each(
     "1420.4057517MHz",

@@ -50,12 +50,14 @@ pub fn run(edit receiver: Receiver, request: Command, new_key: Str, now: Monoton
     :tune(wanted) => running is none
       and planner.plan(wanted, listed) returns tuning
       and before.can_take(tuning, no_gain)
-    :shift(offset, _) => running is none
+    :shift(offset, from) => running is none
       and before.setup is some(setup)
+      and (from is none or from == setup.number)
       and setup.tuning.shifted(offset) returns tuning
       and before.can_take(tuning, setup.gains)
-    :gain(wanted, _) => running is none
+    :gain(wanted, from) => running is none
       and before.setup is some(setup)
+      and (from is none or from == setup.number)
       and before.can_take(setup.tuning, wanted else power.choose_gains(setup.tuning.route, listed))
     :wait => before.settled_setup(now) succeeds
     :spectrum =>
@@ -122,12 +124,12 @@ pub fn run(edit receiver: Receiver, request: Command, new_key: Str, now: Monoton
       receiver.tune(planner.plan(wanted, receiver.survey.interferers), now)
       reply.status(receiver, now)
     }
-    :shift(offset, _) => {
-      receiver.shift(offset, now)
+    :shift(offset, from) => {
+      receiver.shift(offset, from, now)
       reply.status(receiver, now)
     }
-    :gain(wanted, _) => {
-      receiver.set_gains(wanted, now)
+    :gain(wanted, from) => {
+      receiver.set_gains(wanted, from, now)
       reply.status(receiver, now)
     }
     :status => reply.status(receiver, now)

@@ -347,6 +347,8 @@ fn setup_in(answer: Str) -> Text {
     else panic("it names no setup")
 }
 
+fn changed_to(setup: Str) -> Text { "error setup_changed: the receiver now has setup={setup}" }
+
 fn restart() { scenarios.start(["--listen", "127.0.0.1:8090"]) }
 
 test "a setup's number from before a restart doesn't record someone else's band" with scenarios {
@@ -363,8 +365,7 @@ test "a setup's number from before a restart doesn't record someone else's band"
 
 type Upset = retune | regain | restart
 
-test "only the number of the setup in force starts a recording" (upsets: [Upset; 6])
-    with scenarios {
+test "only the number of the setup in force is obeyed" (upsets: [Upset; 6]) with scenarios {
   with_server(() => {
     var numbers: List<Text> = [setup_in(ask("a", "tune 1420MHz 20MHz 8"))]
     for at, upset in upsets {
@@ -379,11 +380,15 @@ test "only the number of the setup in force starts a recording" (upsets: [Upset;
 
     current = numbers.pop() else panic("there was a first setup")
     expect ask("a", "wait") == "ok setup={current}"
+    before = ask("a", "status")
     for number in numbers {
-      expect ask("a", "record {number} 1")
-        == "error setup_changed: the receiver now has setup={current}"
+      expect ask("a", "record {number} 1") == changed_to(current)
+      for line in ["shift 1kHz", "gain 5 5", "gain auto"] {
+        expect ask("a", "{line} from {number}") == changed_to(current)
+      }
     }
 
+    expect ask("a", "status") == before
     _ = key_in(ask("a", "record {current} 1"))
   })
 }
@@ -862,8 +867,6 @@ test "when a recording and a shift race, just one wins" with scenarios {
   })
 }
 
-fn changed_to(setup: Str) -> Text { "error setup_changed: the receiver now has setup={setup}" }
-
 test "a shift or a gain from my setup doesn't touch someone else's band" with scenarios {
   with_warm_server(() => {
     expect setup_in(ask("a", "tune 1420MHz 4MHz 4")) == "1"
@@ -898,6 +901,16 @@ test "usage and not_now come before setup_changed" with scenarios {
         expect ask("a", "{line} from {setup}").starts_with("error not_now: state=recording ")
       }
     }
+  })
+}
+
+test "when changes from the same setup race, just one wins" with scenarios {
+  with_warm_server(() => {
+    tune_and_wait("1420MHz 4MHz 4")
+    lines = ["shift 1kHz from 1", "gain 5 5 from 1", "gain auto from 1"]
+    answers = simulate(only: [], () => tasks.map_index(3, i => outcome("client-{i}", lines[i])))
+    expect answers.count(answer => answer.starts_with("ok setup=2 ")) == 1
+    expect answers.count(answer => answer == changed_to("2")) == 2
   })
 }
 

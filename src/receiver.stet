@@ -181,10 +181,19 @@ pub fn Receiver.tune(edit self, tuning: Tuning, now: MonotonicTime) {
   }
 }
 
+// The client may name the setup that it means to adjust, since another may have retuned meanwhile.
+fn Receiver.setup_to_adjust(self, from: Int?, now: MonotonicTime) -> Setup {
+  if @recording is not none { fail Refusal.not_now(@state(now)) }
+  setup = @setup else fail Refusal.not_now(:untuned)
+  if from is some(number) and number != setup.number { fail Refusal.setup_changed(setup.number) }
+  setup
+}
+
 // The gains are kept, so the moved band has to be taken at those.
-pub fn Receiver.shift(edit self, offset: Offset, now: MonotonicTime) {
+pub fn Receiver.shift(edit self, offset: Offset, from: Int?, now: MonotonicTime) {
   claim if (old @recording) is none
       and (old @setup) is some(was)
+      and (from is none or from == was.number)
       and was.tuning.shifted(offset) returns moved
       and @can_take(moved, was.gains) {
     lock = was.second.moved_to(moved.route.second.oscillator, max(now, @warm_at))
@@ -193,8 +202,7 @@ pub fn Receiver.shift(edit self, offset: Offset, now: MonotonicTime) {
     fails
   }
 
-  if @recording is not none { fail Refusal.not_now(@state(now)) }
-  setup = @setup else fail Refusal.not_now(:untuned)
+  setup = @setup_to_adjust(from, now)
   tuning = setup.tuning.shifted(offset)
   @refuse_overload(tuning, setup.gains)
   second = setup.second.moved_to(tuning.route.second.oscillator, max(now, @warm_at))
@@ -216,11 +224,13 @@ fn relock(oscillator: Oscillator, previous: Lock?, frequency: Int, start: Monoto
 }
 
 // With no gains given, it goes back to the ones that it would choose.
-pub fn Receiver.set_gains(edit self, wanted: Gains?, now: MonotonicTime) {
+pub fn Receiver.set_gains(edit self, wanted: Gains?, from: Int?, now: MonotonicTime) {
   claim @setup?.tuning == (old @setup)?.tuning
 
   // Any gains that overload nothing are taken as they are, once it's tuned and not recording.
-  claim if (old @recording) is none and (old @setup) is some(was) {
+  claim if (old @recording) is none
+      and (old @setup) is some(was)
+      and (from is none or from == was.number) {
     asked = wanted else power.choose_gains(was.tuning.route, @survey.interferers)
     succeeds == @can_take(was.tuning, asked)
       and if succeeds { @setup?.gains == asked and @setup?.number == was.number + 1 }
@@ -228,8 +238,7 @@ pub fn Receiver.set_gains(edit self, wanted: Gains?, now: MonotonicTime) {
     fails
   }
 
-  if @recording is not none { fail Refusal.not_now(@state(now)) }
-  setup = @setup else fail Refusal.not_now(:untuned)
+  setup = @setup_to_adjust(from, now)
   gains = wanted else power.choose_gains(setup.tuning.route, @survey.interferers)
   @refuse_overload(setup.tuning, gains)
   @setup = Setup { ..setup, number: setup.number + 1, gains }

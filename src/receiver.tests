@@ -72,11 +72,11 @@ test "a shift doesn't hurry the warm-up or a lock" {
   start = Clock.monotonic()
   var receiver = Receiver(start + 30s, base_number: 0)
   receiver.tune(hydrogen(), start)
-  receiver.shift(1000, start)
+  receiver.shift(1000, none, start)
   expect receiver.state(start + 30s) == :locking(1420ms)
 
-  receiver.shift(40_000_000, start + 40s)
-  receiver.shift(each(0, 499, -1000), start + 40010ms)
+  receiver.shift(40_000_000, none, start + 40s)
+  receiver.shift(each(0, 499, -1000), none, start + 40010ms)
   expect receiver.state(start + 40010ms) == :locking(230ms)
 }
 
