@@ -642,7 +642,7 @@ test "a recording goes on through reports and an overload" with scenarios {
 
     for name in ["x", "fence"] { withdraw(name) }
     expect ask("a", "spectrum").lines()[2] == "channel 2 sky=1420500000 dbm=-33.6 rfi=none"
-    expect ask("a", "stop {key}") == "ok"
+    expect ask("a", "stop {key}") == "ok spoiled=true"
   })
 }
 
@@ -685,7 +685,7 @@ test "every older refusal comes before an overload" with scenarios {
 
     expect ask("a", "tune 2620MHz 20MHz 1").starts_with("error mirror")
     expect ask("a", "plan 1420MHz 4MHz 4").starts_with("error overload")
-    expect ask("a", "stop {key}") == "ok"
+    expect ask("a", "stop {key}") == "ok spoiled=true"
   })
 }
 
@@ -911,6 +911,51 @@ test "when changes from the same setup race, just one wins" with scenarios {
     answers = simulate(only: [], () => tasks.map_index(3, i => outcome("client-{i}", lines[i])))
     expect answers.count(answer => answer.starts_with("ok setup=2 ")) == 1
     expect answers.count(answer => answer == changed_to("2")) == 2
+  })
+}
+
+const burst: Text = "x 1419MHz 1420MHz -30"
+
+// The line that ends a status, with N for any time that's left.
+fn status_line() -> Text {
+  outcome("watcher", "status")
+    .words()
+    .map(word => if word.starts_with("ms_left=") { "ms_left=N" } else { word })
+    .join(" ")
+}
+
+test "an overload spoils my recording, even once it has passed" with scenarios {
+  with_warm_server(() => {
+    tune_and_wait("1420MHz 4MHz 4")
+    key = key_in(ask("a", "record 1 60"))
+    report(burst)
+    expect status_line() == "ok setup=1 state=recording ms_left=N spoiled=true overloaded=true"
+    withdraw("x")
+    expect status_line() == "ok setup=1 state=recording ms_left=N spoiled=true"
+    expect ask("a", "stop {key}") == "ok spoiled=true"
+    expect ask("a", "shift 1GHz").starts_with("error oscillator: ")
+    expect status_line() == "ok setup=1 state=ready spoiled=true"
+
+    next_key = key_in(ask("a", "record 1 60"))
+    expect status_line() == "ok setup=1 state=recording ms_left=N"
+    expect ask("a", "stop {next_key}") == "ok"
+  })
+}
+
+test "a recording whose time is up stays spoiled, but can't become so" with scenarios {
+  with_warm_server(() => {
+    tune_and_wait("1420MHz 4MHz 4")
+    _ = key_in(ask("a", "record 1 1"))
+    expect ask("b", "rfi add {burst}\nrfi remove x") == "ok\nok"
+    wait(2s)
+    expect status_line() == "ok setup=1 state=ready spoiled=true"
+    expect outcome("a", "shift 0") == "ok setup=2 state=ready"
+
+    _ = key_in(ask("a", "record 2 1"))
+    report("weak 1419MHz 1420MHz -120")
+    wait(2s)
+    report(burst)
+    expect status_line() == "ok setup=2 state=ready overloaded=true"
   })
 }
 
