@@ -15,6 +15,7 @@
 9. A shift that succeeds moves every channel's sky frequency by exactly its offset.
 10. A shift never changes the feed, lo1, the channel count, the width or a gain.
 11. A command that names a setup changes nothing unless that setup is in force.
+12. `stop` says `spoiled=true` exactly when a stage was overloaded at some moment of that recording.
 
 ## Other rules
 - The planner takes the clean setting with the lowest `if1_dbm` at gains 0 0, in whole dBm. On a tie it prefers the band that's best centered in the first filter, then an unflipped band, then the lower feed, and last the lower lo1.
@@ -32,7 +33,7 @@
 - A `shift` is judged by where it ends. One that clears an overload is taken, and one that doesn't is refused, even `shift 0`.
 - A tuned receiver takes a `shift` while it's warming up or locking.
 - An offset has one sign at most, so `-+1kHz` and `--0` get `usage`. So does one over 1 THz, like any frequency.
-- A report counts at once, for every client and in any state. It can overload the setup in force, but never changes a setting, a lock, the setup number or a recording.
+- A report counts at once, for every client and in any state. It can overload the setup in force and spoil a recording, but never ends one, or changes a setting, a lock or the setup number.
 - A cold receiver takes a tuning, and starts to lock once it's warm. An oscillator that moves takes 1 ms for each megahertz, plus 500 ms for lo1 or 200 ms for lo2. It starts from the bottom of its range.
 - An oscillator that's retuned as it slews is timed from its last setting or from where it has got to, whichever is farther. Retuning never brings a lock forward.
 - `wait` answers `not_now` if the receiver is still unusable afterward, because it's untuned, it was retuned meanwhile or the server is stopping.

@@ -91,7 +91,7 @@ The power is at the feed, spread evenly over the band. A test holds the program 
 | `wait` | Answers once the warm-up and locking that are under way have ended. It names the setup then in force, which may be someone else's. |
 | `spectrum` | Gives each channel's center on the sky, its power and its interferers, in the sampler's order. |
 | `record SETUP SECONDS` | Freezes the settings for up to a day, and answers `ok key=KEY`. SETUP is the number from `tune`, `shift`, `gain` or `status`, so that you can't record someone else's change by accident. |
-| `stop KEY` | Ends a recording early. |
+| `stop KEY` | Ends a recording early. It answers `ok spoiled=true` if a stage was overloaded at any moment of it. |
 | `rfi add NAME LOW HIGH DBM` | Reports an interferer, for all clients. |
 | `rfi remove NAME` | Withdraws a report. A built-in interferer can't be removed. |
 | `rfi list` | Gives `interferer NAME sky=LOW..HIGH dbm=DBM origin=built_in`, or `origin=reported`, for each. |
@@ -130,7 +130,7 @@ If the `shift` or the `record` gets `setup_changed`, the settings are no longer 
 
 NAME is 1 to 24 of `a-z`, `0-9` and `_`, and isn't `none` or another interferer's. LOW is below HIGH, which is at most 4 GHz. DBM is a whole number from -150 to -30. Up to 100 reports may stand.
 
-A report counts at once, just as a built-in interferer does. Reports may be added and removed in any state, and that never changes a setting, a lock, the setup number or a recording. Interferers are everywhere in order of low edge, and then of name.
+A report counts at once, just as a built-in interferer does. Reports may be added and removed in any state, and that never ends a recording, or changes a setting, a lock or the setup number. Interferers are everywhere in order of low edge, and then of name.
 
 `--interferers FILE` makes reports at the start, one `NAME LOW HIGH DBM` to a line. Blank lines, and those that begin with `#`, are skipped. If the file can't be read, or `rfi add` would refuse a line, the server says why and exits with 2 before it listens. The file is never written, so a restart forgets later changes.
 
@@ -140,6 +140,7 @@ A stage is overloaded if `if1_dbm` is over -10, or `if2_dbm` is over 0. Any othe
 - `plan` and `tune` get `overload` if the settings that you give, or else all clean ones, overload a stage even at gains 0 0. So does `gain auto`, if the settings in force do, and `gain DB1 DB2` if those gains would.
 - `shift` gets `overload` if a stage would be overloaded afterward, at the gains in force.
 - A report can overload the setup in force. Then `spectrum` and `record` get `overload`, and the `ok` line of `status` ends with `overloaded=true`. The state and `wait` are unaffected, and a recording goes on. Lower gains, another tuning, a shift or withdrawing the report can clear it.
+- An overload at any moment of a recording spoils it. From then on the `ok` line of `status` ends with `spoiled=true`, followed only by any `overloaded=true`. That outlasts the recording, however it ends, until any client's next `tune`, `shift`, `gain` or `record` that succeeds. So to be sure of hearing, `stop` your recording before its time is up.
 
 ## What's proved, and what's tested
 
@@ -159,6 +160,7 @@ These rules are proved for ideal mixers and filters, as src/physics.stet describ
 9. **Shifting.** A shift moves every channel's sky frequency by exactly its offset. lo2 moves by the offset's size to the nearest kilohertz, with a half going up. Each shift moves the band in if2 by 500 Hz at most, though that can add up over many. A shift is refused if the receiver is untuned or recording, if it names a setup that isn't in force, or if a stage would be overloaded afterward. Otherwise it's only refused if the moved settings aren't clean.
 10. **What a shift keeps.** A shift never changes the feed, lo1 or its lock, mix1, mix2, the channel count, the width or a gain.
 11. **Naming a setup.** A `record`, or a `shift` or `gain` with `from`, is refused and changes nothing unless the setup that it names is in force.
+12. **Spoiled recordings.** `stop` says `spoiled=true` exactly when a stage was overloaded at some moment of that recording. `status` says so from that moment until the next `tune`, `shift`, `gain` or `record` that succeeds, or a restart, and at no other time.
 
 It's also proved that a `tune`, `shift`, `gain`, `record` or `stop` that succeeds has done what it asked, and that nothing else changes the settings, not even a refused command. Locks and recordings are judged by the clock's time.
 

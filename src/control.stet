@@ -42,6 +42,16 @@ pub fn run(edit receiver: Receiver, request: Command, new_key: Str, now: Monoton
     receiver.survey == before.survey
   }
 
+  // An overload spoils the recording that's under way, and nothing else does. The mark stays until
+  // there's a new setup or a new recording.
+  spec starts_afresh = request is :tune(_) | :shift(_, _) | :gain(_, _) | :record(_, _)
+  claim receiver.is_spoiled
+    == if succeeds and starts_afresh {
+      false
+    } else {
+      before.is_spoiled or (running is not none and receiver.is_overloaded())
+    }
+
   // When each command is refused. A recording whose time is up stands in nobody's way.
   claim succeeds == match request {
     :feeds | :status | :rfi_list => true
@@ -106,6 +116,7 @@ pub fn run(edit receiver: Receiver, request: Command, new_key: Str, now: Monoton
         }
         and result == reply.recording(new_key)
       :stop(_) => receiver.recording_at(now) is none
+        and result == if before.is_spoiled { "ok spoiled=true\n" } else { "ok\n" }
       :rfi_add(report) => receiver.survey.is_with(before.survey, report)
       :rfi_remove(name) => receiver.survey.is_without(before.survey, name)
       :rfi_list => result == reply.rfi_list(listed)
@@ -141,7 +152,7 @@ pub fn run(edit receiver: Receiver, request: Command, new_key: Str, now: Monoton
     }
     :stop(key) => {
       receiver.stop(key, now)
-      reply.done
+      reply.stopped(receiver)
     }
     :rfi_add(report) => {
       receiver.add_report(report)

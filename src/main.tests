@@ -959,6 +959,17 @@ test "a recording whose time is up stays spoiled, but can't become so" with scen
   })
 }
 
+test "when a stop and a loud report race, stop and status agree" with scenarios {
+  with_warm_server(() => {
+    tune_and_wait("1420MHz 4MHz 4")
+    lines = ["stop {key_in(ask("a", "record 1 60"))}", "rfi add {burst}"]
+    answers = simulate(only: [], () => tasks.map_index(2, i => ask("client-{i}", lines[i])))
+    mark = if answers[0] == "ok" { "" } else { " spoiled=true" }
+    expect answers == ["ok{mark}", "ok"]
+    expect status_line() == "ok setup=1 state=ready{mark} overloaded=true"
+  })
+}
+
 const site_file: Text = "# site survey\n\n{fence}\n"
 
 test "a file's reports are made at each start, and it's never written" with scenarios {

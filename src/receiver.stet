@@ -25,6 +25,9 @@ pub type Receiver {
   pub readonly survey: Survey,
   pub readonly setup: Setup? = none,
   recording: Recording? = none,
+
+  // A stage was overloaded during the latest recording of this setup, which may have ended.
+  pub readonly is_spoiled: Bool = false,
 }
   // Nothing is retuned during a recording.
   claim every method {
@@ -35,6 +38,9 @@ pub type Receiver {
   claim every method except [stop, expire] {
     if (old @recording) is not none { @recording == old @recording }
   }
+
+  // No overload during a recording goes unmarked.
+  claim if @recording is not none and @is_overloaded() { @is_spoiled }
 
   // It never uses a setup's number again for other settings.
   claim every method {
@@ -155,6 +161,10 @@ pub spec fn Receiver.can_take(self, tuning: Tuning, gains: Gains) -> Bool {
   levels.first <= -10 and levels.second <= 0
 }
 
+pub spec fn Receiver.is_overloaded(self) -> Bool {
+  @setup is some(setup) and not @can_take(setup.tuning, setup.gains)
+}
+
 // A cold receiver takes a tuning too, and starts to lock once it's warm.
 pub fn Receiver.tune(edit self, tuning: Tuning, now: MonotonicTime) {
   claim succeeds == ((old @recording) is none and @can_take(tuning, no_gain))
@@ -172,6 +182,7 @@ pub fn Receiver.tune(edit self, tuning: Tuning, now: MonotonicTime) {
   if @recording is not none { fail Refusal.not_now(@state(now)) }
   @refuse_overload(tuning, no_gain)
   start = max(now, @warm_at)
+  @is_spoiled = false
   @setup = Setup {
     number: (@setup?.number else @base_number) + 1,
     tuning,
@@ -206,6 +217,7 @@ pub fn Receiver.shift(edit self, offset: Offset, from: Int?, now: MonotonicTime)
   tuning = setup.tuning.shifted(offset)
   @refuse_overload(tuning, setup.gains)
   second = setup.second.moved_to(tuning.route.second.oscillator, max(now, @warm_at))
+  @is_spoiled = false
   @setup = Setup { ..setup, number: setup.number + 1, tuning, second }
 }
 
@@ -241,6 +253,7 @@ pub fn Receiver.set_gains(edit self, wanted: Gains?, from: Int?, now: MonotonicT
   setup = @setup_to_adjust(from, now)
   gains = wanted else power.choose_gains(setup.tuning.route, @survey.interferers)
   @refuse_overload(setup.tuning, gains)
+  @is_spoiled = false
   @setup = Setup { ..setup, number: setup.number + 1, gains }
 }
 
@@ -268,6 +281,7 @@ pub fn Receiver.record(
   current = @settled_setup(now)
   if current.number != number { fail Refusal.setup_changed(current.number) }
   @refuse_overload(current.tuning, current.gains)
+  @is_spoiled = false
   @recording = Recording { key, ends_at: now + seconds * 1s }
 }
 
@@ -280,9 +294,22 @@ pub fn Receiver.stop(edit self, key: Str, now: MonotonicTime) {
   @recording = none
 }
 
-pub fn Receiver.add_report(edit self, report: Report) { @survey.add(report) }
+pub fn Receiver.add_report(edit self, report: Report) {
+  @survey.add(report)
+  if is_spoiling(@recording, @setup, @survey) { @is_spoiled = true }
+}
 
-pub fn Receiver.remove_report(edit self, name: Str) { @survey.remove(name) }
+// A withdrawal shouldn't raise a level, but levels aren't proved, so this doesn't rely on that.
+pub fn Receiver.remove_report(edit self, name: Str) {
+  @survey.remove(name)
+  if is_spoiling(@recording, @setup, @survey) { @is_spoiled = true }
+}
+
+fn is_spoiling(recording: Recording?, setup: Setup?, survey: Survey) -> Bool {
+  recording is not none
+    and setup is some(recorded)
+    and power.overload(recorded.tuning.route, recorded.gains, survey.interferers) is not none
+}
 
 // Ends a recording whose time is up. Call it before the other methods, with the same `now`.
 pub fn Receiver.expire(edit self, now: MonotonicTime) {
@@ -311,5 +338,6 @@ pub spec fn Receiver.differs_only_by_key(self, other: Receiver) -> Bool {
     and @base_number == other.base_number
     and @survey == other.survey
     and @setup == other.setup
+    and @is_spoiled == other.is_spoiled
     and @recording?.ends_at == other.recording?.ends_at
 }

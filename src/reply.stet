@@ -98,6 +98,7 @@ pub fn status(receiver: Receiver, now: MonotonicTime) -> Text {
         + gain_line(setup, receiver.survey.interferers)
         + rfi_lines(setup.tuning, receiver.survey.interferers)
         + "ok setup={setup.number} {state_fields(receiver.state(now))}"
+        + (if receiver.is_spoiled { " spoiled=true" } else { "" })
         + if receiver.can_take(setup.tuning, setup.gains) { "\n" } else { " overloaded=true\n" }
   }
 
@@ -107,12 +108,18 @@ pub fn status(receiver: Receiver, now: MonotonicTime) -> Text {
   settings_lines(setup.tuning)
     + gain_line(setup, receiver.survey.interferers)
     + landing_lines(setup.tuning, receiver.survey.interferers)
-    + "ok setup={setup.number} {state}{warning}\n"
+    + "ok setup={setup.number} {state}{spoiled_field(receiver)}{warning}\n"
 }
 
 pub fn settled(setup: Setup) -> Text { "ok setup={setup.number}\n" }
 
 pub fn recording(key: Str) -> Text { "ok key={key}\n" }
+
+pub fn stopped(receiver: Receiver) -> Text { "ok{spoiled_field(receiver)}\n" }
+
+fn spoiled_field(receiver: Receiver) -> Text {
+  if receiver.is_spoiled { " spoiled=true" } else { "" }
+}
 
 pub const done: Text = "ok\n"
 
