@@ -1,5 +1,6 @@
 // These tests run the real main on a simulated network and clock, so a wait takes no time and a
 // race can be repeated.
+import net
 import tasks
 import server/scenarios { checkpoint, close, send_sigterm, wait, write_bytes }
 import ./band { Hz, mhz }
@@ -967,6 +968,48 @@ test "when a stop and a loud report race, stop and status agree" with scenarios 
     mark = if answers[0] == "ok" { "" } else { " spoiled=true" }
     expect answers == ["ok{mark}", "ok"]
     expect status_line() == "ok setup=1 state=ready{mark} overloaded=true"
+  })
+}
+
+test "a client that leaves during its wait doesn't hold the receiver" with scenarios {
+  with_warm_server(() => {
+    expect setup_in(ask("a", "tune 1420MHz 4MHz 4")) == "1"
+    expect write_bytes("a", "wait\nrecord 1 86400\n", 100ms).bytes() == ""
+    close("a")
+    wait(3s)
+    expect status_line() == "ok setup=1 state=ready"
+  })
+}
+
+test "a client that stays through its wait gets its key, though another leaves" with scenarios {
+  with_warm_server(() => {
+    expect setup_in(ask("a", "tune 1420MHz 4MHz 4")) == "1"
+    expect write_bytes("b", "wait\n", 100ms).bytes() == ""
+    close("b")
+    expect ask("a", "wait\nrecord 1 86400").starts_with("ok setup=1\nok key=")
+  })
+}
+
+// Closes just the sending half, and returns the lines that come until the server closes too.
+fn finish_sending(socket: net.Conn) -> List<Text> {
+  Net.shutdown(socket)
+  var received = List<u8>()
+  while socket.next() is some(bytes) { received.extend(bytes) }
+  received.utf8_lossy().lines().map(line => "{line}")
+}
+
+const abandoned: Text =
+  "error not_now: you closed the connection, or its sending half, during a wait"
+
+test "a client that stops sending during its wait is only refused its record" with scenarios {
+  with_warm_server(() => {
+    expect setup_in(ask("a", "tune 1420MHz 4MHz 4")) == "1"
+    socket = net.connect("127.0.0.1", scenarios.port)
+    socket.add("wait\nrecord 1 60\nspectrum\ngain 20 10\n")
+    lines = finish_sending(socket)
+    expect lines[..2] == ["ok setup=1", abandoned]
+    for channel in 0..4 { expect lines[2 + channel].starts_with("channel {channel} ") }
+    expect lines[6] == "ok setup=1" and lines.last() == "ok setup=2 state=ready"
   })
 }
 
