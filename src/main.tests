@@ -1013,6 +1013,62 @@ test "a client that stops sending during its wait is only refused its record" wi
   })
 }
 
+type Leaving = close | half_close | reset
+type Queued = wait | status | record
+
+// The first lock takes 1420 ms, and the tune's reply takes 100 of those.
+type MillisecondsLocking = Int where 1 <= it <= 1300
+
+test "nobody records from behind a wait, however and whenever they left it" (
+  leaving: Leaving,
+  delay: MillisecondsLocking,
+  queued: [Queued; 4],
+  is_sent_together: Bool,
+) with scenarios {
+  lines = queued.map(verb => if verb is :record { "record 1 86400\n" } else { "{verb.name}\n" })
+  with_warm_server(() => {
+    expect setup_in(ask("a", "tune 1420MHz 4MHz 4")) == "1"
+    socket = net.connect("127.0.0.1", scenarios.port)
+    socket.add("wait\n" + if is_sent_together { lines.join("") } else { "" })
+    wait(delay * 1ms)
+    if not is_sent_together { socket.add(lines.join("")) }
+    match leaving {
+      :close => Net.close(socket)
+      :reset => net.reset(socket)
+      :half_close => {
+        answers = finish_sending(socket)
+        expect answers[0] == "ok setup=1"
+        expect answers.count(answer => answer == abandoned) == queued.count(verb => verb is :record)
+      }
+    }
+
+    wait(3s)
+    expect status_line() == "ok setup=1 state=ready"
+  })
+}
+
+test "the other commands behind a wait still run, even after a reset" with scenarios {
+  with_warm_server(() => {
+    expect setup_in(ask("a", "tune 1420MHz 4MHz 4")) == "1"
+    socket = net.connect("127.0.0.1", scenarios.port)
+    socket.add("wait\ngain 20 10\n")
+    wait(100ms)
+    if each(false, true) { net.reset(socket) } else { Net.close(socket) }
+    expect status_line() == "ok setup=1 state=locking ms_left=N"
+    wait(3s)
+    expect status_line() == "ok setup=2 state=ready"
+  })
+}
+
+test "a client that stops sending gets its key if it had nothing to wait for" with scenarios {
+  with_warm_server(() => {
+    tune_and_wait("1420MHz 4MHz 4")
+    socket = net.connect("127.0.0.1", scenarios.port)
+    socket.add("wait\nrecord 1 60\n")
+    expect finish_sending(socket)[1].starts_with("ok key=")
+  })
+}
+
 const site_file: Text = "# site survey\n\n{fence}\n"
 
 test "a file's reports are made at each start, and it's never written" with scenarios {
