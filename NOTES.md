@@ -37,6 +37,7 @@
 - A cold receiver takes a tuning, and starts to lock once it's warm. An oscillator that moves takes 1 ms for each megahertz, plus 500 ms for lo1 or 200 ms for lo2. It starts from the bottom of its range.
 - An oscillator that's retuned as it slews is timed from its last setting or from where it has got to, whichever is farther. Retuning never brings a lock forward.
 - `wait` answers `not_now` if the receiver is still unusable afterward, because it's untuned, it was retuned meanwhile or the server is stopping.
+- A `record` behind a `wait` that its client left gets `usage` if it's malformed. Otherwise it gets that `not_now`, which names no state, before any other refusal. A reset counts as a close.
 - A recording goes on when its client disconnects. Anyone may use `plan`, `status`, `spectrum` and `rfi` during it.
 - A recording only holds the settings still, and keeps no data. A lost key has no override, so it holds the receiver until the recording's time is up.
 - Nothing is saved, so a restart is a power cycle. A recording ends, the receiver comes back cold and untuned, and the only reports are those in the `--interferers` file.

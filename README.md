@@ -102,6 +102,12 @@ A frequency is in hertz, or has a unit (`Hz`, `kHz`, `MHz` or `GHz`), and must c
 
 A reply ends with a line that begins `ok` or `error CODE:`. The codes are `usage`, `uneven`, `no_feed`, `too_wide`, `oscillator`, `filter`, `mirror`, `overload`, `not_now`, `setup_changed`, `wrong_key`, `name_taken`, `too_many` and `not_reported`. After `unknown_command`, `too_long` or `full`, the server closes the connection.
 
+## Leaving during a wait
+
+You can send commands without waiting for their replies, and they run in order. If you close your connection, or just its sending half, while your `wait` is still waiting, any `record` behind that `wait` gets `not_now`, since nobody might read its key. Your other commands still run, until a reply can't be sent.
+
+The server can't always see that a client has gone. It sees nothing if your machine or the network dies, or a proxy keeps the connection open. It may miss a close that comes just as the `wait` ends, or that's stuck behind more than 64 KB of commands. And it only looks while a `wait` is waiting, so not if the receiver has settled already. In those cases the recording starts, and holds the receiver until its time is up, so ask for no more seconds than you need.
+
 ## Shifting
 
 OFFSET is a frequency, with an optional `+` or `-` directly before it. `-` moves the band down the sky, flipped or not. Every channel moves by exactly OFFSET. The feed, lo1, mix1, mix2, the width, the channel count and both gains stay as they are. The reply is like that of `tune`, with the next setup number, even for `shift 0`.
@@ -153,7 +159,7 @@ These rules are proved for ideal mixers and filters, as src/physics.stet describ
    - it's a `tune` during a recording.
 3. **Mirrors.** No tuning, chosen, given or shifted, lets a mirror into any channel. Settings that would bring your own band in twice are refused as a mirror too, but that's only tested.
 4. **Recordings.** The settings can't change during a recording. While the server runs, only the recording's key or its time ends it, but a restart ends it too. The key is 16 random bytes, and no later reply gives any of it away, unless a client guesses all of it.
-5. **Warm-up and locking.** You only get a spectrum when the receiver is warm and locked. `record` succeeds exactly when the receiver is warm, locked, not overloaded, not already recording, and has the setup that you named. An oscillator that moves is unlocked for at least its lock time, and moving it in several hops never locks it sooner than going straight there. Only `tune` and `shift` touch a lock.
+5. **Warm-up and locking.** You only get a spectrum when the receiver is warm and locked. `record` succeeds exactly when the receiver is warm, locked, not overloaded, not already recording, and has the setup that you named, unless a `wait` of yours saw you close, and then it never does. An oscillator that moves is unlocked for at least its lock time, and moving it in several hops never locks it sooner than going straight there. Only `tune` and `shift` touch a lock.
 6. **Interference.** A channel of the spectrum names the listed interferers that overlap it, built in or reported, and no others. The `rfi` lines of `plan`, `tune`, `shift`, `gain` and `status` give just the same channels. The list of interferers is in order, has no name twice and keeps every built-in one. While the server runs, only `rfi add` and `rfi remove` change it, each by just its one report, and they work in any state.
 7. **Overload.** You get no spectrum, and no recording starts, while a stage is overloaded, counting the interferers listed at that moment. `status` says `overloaded=true` exactly then. A report can still overload a recording that has already started.
 8. **Choosing.** When the receiver chooses the settings, no clean ones have a lower `if1_dbm` at gains 0 0. Rules 2 and 3 hold whatever is reported.
@@ -170,7 +176,7 @@ Only tested:
 - That the hardware's figures and the built-in interferers are those on this page, and how long the warm-up is.
 - Reading commands and the `--interferers` file, running and answering each command just once, and clients that act at once.
 - What's printed in the `feed`, `band`, `stage`, `output`, `gain`, `interferer` and `ok` lines, and the order of a channel's names.
-- Which refusal comes first, the reason and advice that it gives, and how long `wait` waits.
+- Which refusal comes first, the reason and advice that it gives, how long `wait` waits, and that it sees its client close.
 - That a setup's number from before a restart is refused.
 - How a tie between the quietest settings is broken.
 - That the second stage is never the only one overloaded, at gains 0 0 or at chosen gains. So `plan` and `tune` only refuse a band as an overload if all its clean settings are, and a new tuning is never overloaded.

@@ -252,6 +252,14 @@ test "a wait ends even if the receiver isn't ready" with scenarios {
   })
 }
 
+test "a wait can outlast the minute that a client may be silent" with scenarios {
+  with_server(() => {
+    scenarios.start(["--listen", "127.0.0.1:8090", "--warm-up", "3m"])
+    expect write_bytes("a", "wait\nsta", 4m).bytes() == "error not_now: state=untuned\n"
+    expect ask("a", "tus") == "ok state=untuned"
+  })
+}
+
 test "clients that tune at once each get their own band and number" with scenarios {
   with_server(() => {
     answers =

@@ -62,6 +62,9 @@ pub fn refused(refusal: Refusal) -> Text {
   }
 }
 
+pub const closed_during_wait: Text =
+  error("not_now", "you closed the connection, or its sending half, during a wait")
+
 pub fn report_refused(refusal: ReportRefusal) -> Text {
   match refusal {
     :name_taken => error("name_taken", "another interferer has that name")

@@ -40,9 +40,20 @@ pub fn handle_connection(edit connection: listener.Connection) {
   claim before listener.Connection.send(_, bytes) {
     (last answer returned text and bytes == text)
       or (last reply.bad_line returned text and bytes == text)
+      or (last command.parse returned :record(_, _)
+        and wait_until_settled returned :closed
+        and bytes == reply.closed_during_wait)
   }
 
+  // A client that closed during a wait may never read a key, so it starts no recording.
+  claim before answer(request) {
+    if request is :record(_, _) { wait_until_settled never returned :closed }
+  }
+
+  var has_closed = false
   loop {
+    invariant has_closed == (wait_until_settled returned :closed)
+
     connection.mark_idle()  // A shutdown doesn't wait for a connection that is between requests.
     line = connection.read_line(max_line_size)
     request = command.parse(line) catch problem {
@@ -53,19 +64,43 @@ pub fn handle_connection(edit connection: listener.Connection) {
       continue
     }
 
-    if request is :wait { wait_until_settled(edit connection) }
+    if request is :record(_, _) and has_closed {
+      connection.send(reply.closed_during_wait)
+      continue
+    }
+
+    if request is :wait and wait_until_settled(edit connection) is :closed { has_closed = true }
     if request is :spectrum { reserve_for_spectrum(edit connection) }
     connection.send(answer(request))
   }
 }
 
-// The deadline is fixed at the start, so other clients' retuning can't make a wait endless.
-fn wait_until_settled(edit connection: listener.Connection) {
+// The client's sending half, as far as a wait could see.
+type Sender = open | closed
+
+// The deadline is fixed at the start, so other clients' retuning can't make a wait endless. A close
+// doesn't cut it short, since the commands behind it still count on it.
+fn wait_until_settled(edit connection: listener.Connection) -> Sender {
   connection.flush()
   deadline = shared_state.read(Shared, state => state.settled_at())
+  var sender = Sender.open
   while Clock.monotonic() < deadline and not listener.is_draining() {
-    if tasks.sleep(min(deadline - Clock.monotonic(), 250ms)) is not :woke { return }
+    pause = min(deadline - Clock.monotonic(), 250ms)
+    match sender {
+      :open => sender = watch_sender(edit connection, pause)
+      :closed => if tasks.sleep(pause) is not :woke { break }
+    }
   }
+
+  sender
+}
+
+fn watch_sender(edit connection: listener.Connection, timeout: Duration) -> Sender {
+  ended = connection.wait_for(tasks.Notify.new(), timeout, () => false) catch :aborted {
+    return :closed  // The commands that came before a reset still run.
+  }
+
+  if ended is :peer_closed { :closed } else { :open }
 }
 
 // More may be reported while it waits for memory, so it counts them again afterward.

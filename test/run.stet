@@ -19,6 +19,19 @@ fn ask(port: net.Port, command: Str) -> List<Text> {
   }
 }
 
+// Only a real socket shows that the system reports a close from behind unread commands.
+fn leave_during_wait(port: net.Port) {
+  tuned = ask(port, "tune 1420MHz 4MHz 4").last() else panic("there was no reply")
+  setup = tuned.trim_prefix("ok setup=").cut(' ').0
+  socket = net.connect("127.0.0.1", port)
+  socket.add("wait\n" + "status\n".repeat(9000) + "record {setup} 86400\n")
+  Net.shutdown(socket)
+  while socket.next() is not none {}
+  if ask(port, "status").last() != "ok setup={setup} state=ready" {
+    panic("a client that left its wait started a recording")
+  }
+}
+
 // The widest band in the most channels, flipped, follows a line for a thousand shifts.
 fn shift_largest_band(port: net.Port) {
   _ = ask(port, "tune 1640MHz 95.993856MHz 4096")
@@ -72,6 +85,7 @@ fn main() {
   if Exec.stream(server, :output)?.next() is none { panic("the server didn't start") }
 
   if ask(port, "feeds").size != 5 { panic("a client didn't get the four feeds") }
+  leave_during_wait(port)
   shift_largest_band(port)
   read_largest_spectrum(port)
   read_most_crowded_spectrum(port)
