@@ -1109,6 +1109,27 @@ test "a file that's refused or can't be read stops the server before it listens"
   })
 }
 
+// Each has the number of the line whose CR is astray, and how many reports it holds.
+const files_with_cr: List<(Text, Int, Int)> = [
+  ("# survey\r{fence}\r", 1, 1),
+  ("a 1MHz 2MHz -90\n# old\rb 3MHz 4MHz -90\n", 2, 2),
+]
+
+test "a report behind a CR stops the server, and one behind a CR LF is loaded" with scenarios {
+  (contents, line, reports) = each(files_with_cr)
+  settings = "--listen 127.0.0.1:8090 --interferers site.txt"
+  scenarios.run(main, autostart: false, () => {
+    scenarios.write_file("site.txt", contents)
+    server = scenarios.start_command(settings)
+    expect server.wait_for_exit(1s) == 2 and server.stdout() == ""
+    expect server.stderr().contains("site.txt line {line}: ")
+
+    scenarios.write_file("site.txt", contents.replace("\r", "\r\n"))
+    scenarios.start(settings.words().map(word => "{word}"))
+    expect ask("a", "rfi list").count(" origin=reported\n") == reports
+  })
+}
+
 test "a line that isn't a command closes the connection" with scenarios {
   with_server(() => {
     answer = write_bytes("a", "{each("HELO dish", "")}\nfeeds\n", 1s)
