@@ -7,6 +7,13 @@ import ./survey { ReportRefusal, Survey }
 pub data RefusedLine { number: Int, reason: Text }
 
 pub fn parse(contents: [u8]) -> Survey {
+  // Nothing is hidden behind a CR, even in a line that's skipped.
+  claim if succeeds {
+    every line in contents.split('\n').list() {
+      every at in 0..line.size - 1 { line[at] != '\r' }
+    }
+  }
+
   var survey = Survey()
   for at, line in contents.split('\n').list() {
     if line.trim().is_empty() or line.starts_with("#") { continue }

@@ -33,3 +33,41 @@ test "a file may have 100 reports, and no more" {
   expect reported_names(full).size == 100
   expect_refusal("{full}a 1 2 -90", 101, "too_many")
 }
+
+type Entry = report | comment | empty | spaces
+
+table Ending | bytes: Str {
+  lf         | "\n"
+  cr_lf      | "\r\n"
+  cr         | "\r"
+  cr_cr_lf   | "\r\r\n"
+}
+
+test "every report is loaded, or else the first stray CR is refused" (
+  entries: List<(Entry, Ending)>,
+) {
+  var contents = "", names = List<Text>()
+  for at, (entry, ending) in entries.first_items(100) {
+    name = at.zero_pad(2)
+    if entry is :report { names.push(name) }
+    contents += match entry {
+      :report => "{name} 1 2 -90"
+      :comment => "# note"
+      :empty => ""
+      :spaces => " \t"
+    }
+
+    contents += ending.bytes
+  }
+
+  (before, after) = contents.trim_suffix("\r").replace("\r\n", "\n").cut('\r')
+  if after is none {
+    expect reported_names(contents) == names
+  } else {
+    expect_refusal(contents, before.count("\n") + 1, "usage")
+  }
+}
+
+test "a CR isn't a space between a report's words" {
+  expect_refusal(each("a\r1 2 -90", "\ra 1 2 -90", "a 1 2 -90\r \n"), 1, "usage")
+}
