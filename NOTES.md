@@ -16,6 +16,7 @@
 10. A shift never changes the feed, lo1, the channel count, the width or a gain.
 11. A command that names a setup changes nothing unless that setup is in force.
 12. `stop` says `spoiled=true` exactly when a stage was overloaded at some moment of that recording.
+13. The server never starts with a report in its file lost behind a CR.
 
 ## Other rules
 - The planner takes the clean setting with the lowest `if1_dbm` at gains 0 0, in whole dBm. On a tie it prefers the band that's best centered in the first filter, then an unflipped band, then the lower feed, and last the lower lo1.

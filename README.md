@@ -138,7 +138,7 @@ NAME is 1 to 24 of `a-z`, `0-9` and `_`, and isn't `none` or another interferer'
 
 A report counts at once, just as a built-in interferer does. Reports may be added and removed in any state, and that never ends a recording, or changes a setting, a lock or the setup number. Interferers are everywhere in order of low edge, and then of name.
 
-`--interferers FILE` makes reports at the start, one `NAME LOW HIGH DBM` to a line. Blank lines, and those that begin with `#`, are skipped. If the file can't be read, or `rfi add` would refuse a line, the server says why and exits with 2 before it listens. The file is never written, so a restart forgets later changes.
+`--interferers FILE` makes reports at the start, one `NAME LOW HIGH DBM` to a line. Lines end at LF. Blank lines, and those that begin with `#`, are skipped. If the file can't be read, `rfi add` would refuse a line, or any line, even a comment, has a CR anywhere but as its last byte, the server says why and exits with 2 before it listens. The file is never written, so a restart forgets later changes.
 
 ## Overload
 
@@ -167,6 +167,7 @@ These rules are proved for ideal mixers and filters, as src/physics.stet describ
 10. **What a shift keeps.** A shift never changes the feed, lo1 or its lock, mix1, mix2, the channel count, the width or a gain.
 11. **Naming a setup.** A `record`, or a `shift` or `gain` with `from`, is refused and changes nothing unless the setup that it names is in force.
 12. **Spoiled recordings.** `stop` says `spoiled=true` exactly when a stage was overloaded at some moment of that recording. `status` says so from that moment until the next `tune`, `shift`, `gain` or `record` that succeeds, or a restart, and at no other time.
+13. **CRs in the file.** An `--interferers` file is only accepted if no line has a CR before its last byte. That all of its reports are then loaded, and that a refused file stops the server, is only tested.
 
 It's also proved that a `tune`, `shift`, `gain`, `record` or `stop` that succeeds has done what it asked, and that nothing else changes the settings, not even a refused command. Locks and recordings are judged by the clock's time.
 
@@ -174,7 +175,7 @@ The proofs start once a command has been read, and end at the text of its reply,
 
 Only tested:
 - That the hardware's figures and the built-in interferers are those on this page, and how long the warm-up is.
-- Reading commands and the `--interferers` file, running and answering each command just once, and clients that act at once.
+- Reading commands and, beyond rule 13, the `--interferers` file, running and answering each command just once, and clients that act at once.
 - What's printed in the `feed`, `band`, `stage`, `output`, `gain`, `interferer` and `ok` lines, and the order of a channel's names.
 - Which refusal comes first, the reason and advice that it gives, how long `wait` waits, and that it sees its client close.
 - That a setup's number from before a restart is refused.

@@ -3,7 +3,7 @@ import ./command { BadLine }
 import ./reply
 import ./survey { ReportRefusal, Survey }
 
-// Lines are numbered from 1, and `reason` is what `rfi add` would have answered.
+// Lines are numbered from 1, and `reason` is worded as a refusal of `rfi add` is.
 pub data RefusedLine { number: Int, reason: Text }
 
 pub fn parse(contents: [u8]) -> Survey {
@@ -16,8 +16,7 @@ pub fn parse(contents: [u8]) -> Survey {
 
   var survey = Survey()
   for at, line in contents.split('\n').list() {
-    if line.trim().is_empty() or line.starts_with("#") { continue }
-    survey.add(command.parse_report_line(line)) catch e {
+    add_line(edit survey, line) catch e {
       answer = match e {
         BadLine(problem) => reply.bad_line(problem)
         ReportRefusal(refusal) => reply.report_refused(refusal)
@@ -28,4 +27,14 @@ pub fn parse(contents: [u8]) -> Survey {
   }
 
   survey
+}
+
+fn add_line(edit survey: Survey, line: [u8]) {
+  // An editor may show a CR as a new line, so a report could hide behind one in a comment.
+  if line.find('\r') is some(at) and at < line.size - 1 {
+    fail BadLine.usage("a line ends at LF, and may only have a CR as its last byte")
+  }
+
+  if line.trim().is_empty() or line.starts_with("#") { return }
+  survey.add(command.parse_report_line(line))
 }
