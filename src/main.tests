@@ -240,6 +240,19 @@ test "the warm-up takes 30 s by default" with scenarios {
   })
 }
 
+test "a cold, untuned receiver is warming, in a refusal as in status" with scenarios {
+  with_server(() => {
+    for line in ["shift 1", "gain auto", "gain 5 5", "shift 1 from 5"] {
+      answers = ask("a", "status\n{line}").lines()
+      left = answers[0].strip_prefix("ok state=warming ms_left=") else panic("it isn't warming")
+      expect answers[1] == "error not_now: state=warming ms_left={left}"
+    }
+
+    expect setup_in(ask("a", "tune 1420MHz 4MHz 4")) == "1"
+    expect outcome("a", "shift 1 from 1").starts_with("ok setup=2 state=warming ")
+  })
+}
+
 test "a wait ends even if the receiver isn't ready" with scenarios {
   with_server(() => {
     expect ask("a", "wait") == "error not_now: state=untuned"
@@ -416,6 +429,7 @@ test "when two recordings and a tuning race, just one wins" with scenarios {
 
 test "gains can be set by hand, short of an overload" with scenarios {
   with_server(() => {
+    wait(30s)
     expect ask("a", "gain 5 5") == "error not_now: state=untuned"
     tune_and_wait("1420MHz 20MHz 8")
     by_hand = ask("a", "gain 10 5")
@@ -802,7 +816,7 @@ test "a shift names the interference that it meets, and can be undone" with scen
 
 test "a shift needs a tuning and one offset" with scenarios {
   with_server(() => {
-    wait(each(0s, 30s))
+    wait(30s)
     expect ask("a", "shift 1kHz") == "error not_now: state=untuned"
     tune_and_wait("1420MHz 4MHz 4")
     for rest in ["", " - 1kHz", " --1kHz", " 0.5Hz", " 1kHz 2kHz"] {
