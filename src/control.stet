@@ -81,6 +81,9 @@ pub fn run(edit receiver: Receiver, request: Command, new_key: Str, now: Monoton
     :rfi_remove(name) => before.survey.has_report(name)
   }
 
+  // The state in a refusal is the one that `status` would give.
+  claim if fails Refusal.not_now(state) { state == receiver.state(now) }
+
   // What each command does, and its reply.
   claim if succeeds {
     match request {

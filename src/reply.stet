@@ -103,6 +103,8 @@ pub fn status(receiver: Receiver, now: MonotonicTime) -> Text {
         + "ok setup={setup.number} {state_fields(receiver.state(now))}"
         + (if receiver.is_spoiled { " spoiled=true" } else { "" })
         + if receiver.can_take(setup.tuning, setup.gains) { "\n" } else { " overloaded=true\n" }
+  } else {
+    result == "ok {state_fields(receiver.state(now))}\n"
   }
 
   state = state_fields(receiver.state(now))
