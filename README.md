@@ -100,7 +100,7 @@ A command that names a SETUP gets `setup_changed` unless that's the setup in for
 
 A frequency is in hertz, or has a unit (`Hz`, `kHz`, `MHz` or `GHz`), and must come to whole hertz. It may have a decimal point or an exponent, as in `1.42e9`. A band can be up to 96 MHz wide, in 1 to 4096 channels. Each channel must be an even number of hertz wide, so that its center is whole.
 
-A reply ends with a line that begins `ok` or `error CODE:`. The codes are `usage`, `uneven`, `no_feed`, `too_wide`, `oscillator`, `filter`, `mirror`, `overload`, `not_now`, `setup_changed`, `wrong_key`, `name_taken`, `too_many` and `not_reported`. After `unknown_command`, `too_long` or `full`, the server closes the connection.
+A reply ends with a line that begins `ok` or `error CODE:`. The codes are `usage`, `uneven`, `no_feed`, `too_wide`, `oscillator`, `filter`, `mirror`, `overload`, `not_now`, `setup_changed`, `wrong_key`, `name_taken`, `too_many` and `not_reported`. After `unknown_command`, `too_long` or `full`, the server closes the connection. The state in a refusal is always the one that `status` would give.
 
 ## Leaving during a wait
 
@@ -169,7 +169,7 @@ These rules are proved for ideal mixers and filters, as src/physics.stet describ
 12. **Spoiled recordings.** `stop` says `spoiled=true` exactly when a stage was overloaded at some moment of that recording. `status` says so from that moment until the next `tune`, `shift`, `gain` or `record` that succeeds, or a restart, and at no other time.
 13. **CRs in the file.** An `--interferers` file is only accepted if no line has a CR before its last byte. That all of its reports are then loaded, and that a refused file stops the server, is only tested.
 
-It's also proved that a `tune`, `shift`, `gain`, `record` or `stop` that succeeds has done what it asked, and that nothing else changes the settings, not even a refused command. Locks and recordings are judged by the clock's time.
+It's also proved that a `tune`, `shift`, `gain`, `record` or `stop` that succeeds has done what it asked, and that nothing else changes the settings, not even a refused command. A refusal carries the state that `status` would give. Locks and recordings are judged by the clock's time.
 
 The proofs start once a command has been read, and end at the text of its reply, apart from the lines listed below. They don't rule out a panic, and they take the hardware's figures and the built-in interferers as given. The proof about the key (src/secrecy.stet) says nothing of how long a reply takes.
 

@@ -195,7 +195,7 @@ pub fn Receiver.tune(edit self, tuning: Tuning, now: MonotonicTime) {
 // The client may name the setup that it means to adjust, since another may have retuned meanwhile.
 fn Receiver.setup_to_adjust(self, from: Int?, now: MonotonicTime) -> Setup {
   if @recording is not none { fail Refusal.not_now(@state(now)) }
-  setup = @setup else fail Refusal.not_now(:untuned)
+  setup = @setup else fail Refusal.not_now(@state(now))
   if from is some(number) and number != setup.number { fail Refusal.setup_changed(setup.number) }
   setup
 }
