@@ -42,6 +42,11 @@ pub type Receiver {
   // No overload during a recording goes unmarked.
   claim if @recording is not none and @is_overloaded() { @is_spoiled }
 
+  // A new setup or a new recording starts unspoiled.
+  claim every method except [stop, expire, add_report, remove_report] {
+    if succeeds { not @is_spoiled }
+  }
+
   // It never uses a setup's number again for other settings.
   claim every method {
     if @setup != old @setup { @setup?.number == (old self).next_number() }
@@ -179,6 +184,14 @@ pub fn Receiver.tune(edit self, tuning: Tuning, now: MonotonicTime) {
       and is_timed_right(setup.second, (old @setup)?.second, max(now, @warm_at))
   }
 
+  // The locks depend on nothing else, which src/secrecy.stet relies on.
+  claim if succeeds and @setup is some(setup) {
+    setup.first
+        == relock(:lo1, (old @setup)?.first, tuning.route.first.oscillator, max(now, @warm_at))
+      and setup.second
+        == relock(:lo2, (old @setup)?.second, tuning.route.second.oscillator, max(now, @warm_at))
+  }
+
   if @recording is not none { fail Refusal.not_now(@state(now)) }
   @refuse_overload(tuning, no_gain)
   start = max(now, @warm_at)
@@ -211,6 +224,10 @@ pub fn Receiver.shift(edit self, offset: Offset, from: Int?, now: MonotonicTime)
     succeeds and @setup == Setup { ..was, number: was.number + 1, tuning: moved, second: lock }
   } else {
     fails
+  }
+
+  claim if succeeds and @setup is some(setup) {
+    is_timed_right(setup.second, (old @setup)?.second, max(now, @warm_at))
   }
 
   setup = @setup_to_adjust(from, now)
@@ -295,12 +312,24 @@ pub fn Receiver.stop(edit self, key: Str, now: MonotonicTime) {
 }
 
 pub fn Receiver.add_report(edit self, report: Report) {
+  claim succeeds == (old @survey).can_add(report.name)
+  claim if succeeds { @survey.is_with(old @survey, report) }
+  claim if succeeds {
+    @is_spoiled == (old @is_spoiled or (@recording is not none and @is_overloaded()))
+  }
+
   @survey.add(report)
   if is_spoiling(@recording, @setup, @survey) { @is_spoiled = true }
 }
 
 // A withdrawal shouldn't raise a level, but levels aren't proved, so this doesn't rely on that.
 pub fn Receiver.remove_report(edit self, name: Str) {
+  claim succeeds == (old @survey).has_report(name)
+  claim if succeeds { @survey.is_without(old @survey, name) }
+  claim if succeeds {
+    @is_spoiled == (old @is_spoiled or (@recording is not none and @is_overloaded()))
+  }
+
   @survey.remove(name)
   if is_spoiling(@recording, @setup, @survey) { @is_spoiled = true }
 }

@@ -15,10 +15,74 @@ pub fn keeps_key_secret(
   claim result
 
   is_same = told(edit one, request, new_key, now) == told(edit other, request, new_key, now)
+  prove one.survey == other.survey by {
+    unfold told
+    unfold run
+    cases request
+  }
+
+  prove one.setup?.number == other.setup?.number by {
+    unfold told
+    unfold run
+    cases request
+  }
+
+  prove one.setup?.tuning == other.setup?.tuning by {
+    unfold told
+    unfold run
+    cases request
+  }
+
+  prove one.setup?.gains == other.setup?.gains by {
+    unfold told
+    unfold run
+    cases request
+  }
+
+  prove one.setup?.first == other.setup?.first by {
+    unfold told
+    unfold run
+    cases request
+  }
+
+  prove one.setup?.second == other.setup?.second by {
+    unfold told
+    unfold run
+    cases request
+  }
+
   prove one.differs_only_by_key(other) by {
     unfold told
     unfold run
     cases request  // No command copies the key into the rest of the receiver.
+  }
+
+  prove one.state(now) == other.state(now)
+  prove reply.status(one, now) == reply.status(other, now)
+  prove if request is :status { is_same } by {
+    unfold told
+    unfold run
+  }
+
+  prove if request is :gain(_, _) { is_same } by {
+    unfold told
+    unfold run
+  }
+
+  prove if request is :shift(_, _) { is_same } by {
+    unfold told
+    unfold run
+  }
+
+  prove if request is :tune(_) { is_same } by {
+    unfold told
+    unfold run
+  }
+
+  prove is_same by {
+    unfold told
+    unfold run
+    cases request
   }
 
   proof_only(is_same and one.differs_only_by_key(other))
