@@ -15,6 +15,8 @@ pub fn keeps_key_secret(
   claim result
 
   is_same = told(edit one, request, new_key, now) == told(edit other, request, new_key, now)
+
+  // The receivers agree afterward. The search is too long unless it takes a field at a time.
   prove one.survey == other.survey by {
     unfold told
     unfold run
@@ -57,6 +59,7 @@ pub fn keeps_key_secret(
     cases request  // No command copies the key into the rest of the receiver.
   }
 
+  // So do the replies. Those that are worded from the whole receiver each need their own search.
   prove one.state(now) == other.state(now)
   prove reply.status(one, now) == reply.status(other, now)
   prove if request is :status { is_same } by {
