@@ -1,7 +1,7 @@
 # Notes
 
 ## Open questions
-- Should a `shift` that would leave a stage overloaded be refused? The ticket doesn't say, and a shift may not lower the gains. For now it gets `overload`, as a `gain` would, so I lower the gains first.
+None.
 
 ## Rules that must always hold
 1. The frequency on a channel is exactly the sky frequency at its center, in whole hertz, even when the band is flipped.

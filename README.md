@@ -49,6 +49,8 @@ A mixer makes the `sum` (input + oscillator) and the difference, which is `low_s
 
 Settings are clean if all of your band passes and no mirror does. Of those, `plan` and `tune` choose the feed, lo1 and mix1 whose `if1_dbm` would be lowest at gains 0 0, in whole dBm. Ties go to the band that's best centered in if1, then an unflipped band, the lower feed and the lower lo1. The second mixer centers the band in if2.
 
+The quietest setting wins even if it leaves no room to shift. `tune 1665MHz 20MHz 4` puts the band on the edge of if1 to keep Iridium out, and then even `shift -1` gets `filter`. If you need room, give your own settings.
+
 ## The built-in interferers
 
 The power is at the feed, spread evenly over the band. A test holds the program to this table.
@@ -90,7 +92,7 @@ The power is at the feed, spread evenly over the band. A test holds the program 
 | `status` | Shows the settings, and the state: `warming`, `untuned`, `locking`, `ready` or `recording`. |
 | `wait` | Answers once the warm-up and locking that are under way have ended. It names the setup then in force, which may be someone else's. |
 | `spectrum` | Gives each channel's center on the sky, its power and its interferers, in the sampler's order. |
-| `record SETUP SECONDS` | Freezes the settings for up to a day, and answers `ok key=KEY`. SETUP is the number from `tune`, `shift`, `gain` or `status`, so that you can't record someone else's change by accident. |
+| `record SETUP SECONDS` | Freezes the settings for up to a day, and answers `ok key=KEY`. SETUP is the number from `tune`, `shift`, `gain` or `status`, so that you can't record someone else's change by accident. Keep the key: a lost one has no override, so the receiver is held until the time is up or the server restarts. |
 | `stop KEY` | Ends a recording early. It answers `ok spoiled=true` if a stage was overloaded at any moment of it. |
 | `rfi add NAME LOW HIGH DBM` | Reports an interferer, for all clients. |
 | `rfi remove NAME` | Withdraws a report. A built-in interferer can't be removed. |
@@ -112,7 +114,7 @@ The server can't always see that a client has gone. It sees nothing if your mach
 
 OFFSET is a frequency, with an optional `+` or `-` directly before it. `-` moves the band down the sky, flipped or not. Every channel moves by exactly OFFSET. The feed, lo1, mix1, mix2, the width, the channel count and both gains stay as they are. The reply is like that of `tune`, with the next setup number, even for `shift 0`.
 
-lo2 moves by OFFSET's size, rounded to the nearest kilohertz with a half going up, in the direction that keeps the band's place in if2, and then locks as usual. Each shift starts from the settings in force, so shifts add up, and so does what the rounding leaves over in if2. A later `tune` starts afresh.
+lo2 moves by OFFSET's size, rounded to the nearest kilohertz with a half going up, in the direction that keeps the band's place in if2, and then locks as usual. Each shift starts from the settings in force, so shifts add up. Each is rounded by itself, so what the rounding leaves over adds up too, and many small shifts can walk the band to the edge of if2, where the next gets `filter`. A later `tune` starts afresh.
 
 A shift gets `not_now` if the receiver is untuned or recording. It gets `oscillator`, `no_feed`, `filter` or `mirror` if the moved settings wouldn't be clean.
 
@@ -138,13 +140,15 @@ NAME is 1 to 24 of `a-z`, `0-9` and `_`, and isn't `none` or another interferer'
 
 A report counts at once, just as a built-in interferer does. Reports may be added and removed in any state, and that never ends a recording, or changes a setting, a lock or the setup number. Interferers are everywhere in order of low edge, and then of name.
 
+Reports aren't saved, so a restart forgets those made by `rfi add`. Any client may withdraw any report, even one from the file below, and even during your recording. Your channels then no longer name it.
+
 `--interferers FILE` makes reports at the start, one `NAME LOW HIGH DBM` to a line. Lines end at LF. Blank lines, and those that begin with `#`, are skipped. If the file can't be read, `rfi add` would refuse a line, or any line, even a comment, has a CR anywhere but as its last byte, the server says why and exits with 2 before it listens. The file is never written, so a restart forgets later changes.
 
 ## Overload
 
 A stage is overloaded if `if1_dbm` is over -10, or `if2_dbm` is over 0. Any other refusal comes before `overload`.
 - `plan` and `tune` get `overload` if the settings that you give, or else all clean ones, overload a stage even at gains 0 0. So does `gain auto`, if the settings in force do, and `gain DB1 DB2` if those gains would.
-- `shift` gets `overload` if a stage would be overloaded afterward, at the gains in force.
+- `shift` gets `overload` if a stage would be overloaded afterward, at the gains in force, even `shift 0`. It never lowers the gains, so do that first.
 - A report can overload the setup in force. Then `spectrum` and `record` get `overload`, and the `ok` line of `status` ends with `overloaded=true`. The state and `wait` are unaffected, and a recording goes on. Lower gains, another tuning, a shift or withdrawing the report can clear it.
 - An overload at any moment of a recording spoils it. From then on the `ok` line of `status` ends with `spoiled=true`, followed only by any `overloaded=true`. That outlasts the recording, however it ends, until any client's next `tune`, `shift`, `gain` or `record` that succeeds. So to be sure of hearing, `stop` your recording before its time is up.
 

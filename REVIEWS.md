@@ -1,5 +1,7 @@
 # Reviews
 
+The owner has settled questions 1 to 9 below. Those numbered 2, 7, 8 and 9 were fixed, and README.md warns of the others.
+
 ## 2027-01-08, at 658395b: no bug found
 
 ### What I tried, on the built server
