@@ -8,15 +8,24 @@ import ./interference { built_in }
 import ./planner { Request }
 import ./slice { ChannelCount }
 
+// The server's arguments: the address that the tests connect to, and then `options`.
+fn command_line(options: Str) -> Text { "--listen 127.0.0.1:{scenarios.port} {options}".trim() }
+
 // Until it's restarted, the server numbers its setups from 1.
-fn with_server(scenario: fn()) {
+fn with_server(options: Str = "", files: [(Str, [u8])] = [], scenario: fn()) {
   Random.below.answer_next(0)
-  scenarios.run(main, settings: ["--listen", "127.0.0.1:8090"], scenario)
+  arguments = command_line(options)
+  scenarios.run(main, settings: arguments.words().list(), files: files, scenario)
 }
 
-fn with_warm_server(scenario: fn()) {
-  Random.below.answer_next(0)
-  scenarios.run(main, settings: ["--listen", "127.0.0.1:8090", "--warm-up", "0s"], scenario)
+fn with_warm_server(scenario: fn()) { with_server("--warm-up 0s", scenario) }
+
+// For a test that starts the server itself.
+fn with_stopped_server(scenario: fn()) { scenarios.run(main, autostart: false, scenario) }
+
+// Starts the server, in place of any that's running.
+fn restart(options: Str = "") {
+  scenarios.start(command_line(options).words().map(word => "{word}"))
 }
 
 // Sends a line on the named connection, which stays open, and returns what arrives within a minute,
@@ -29,6 +38,12 @@ fn last_line(answer: Str) -> Text { answer.lines().last() else panic("there was 
 
 // The line that ends the reply.
 fn outcome(connection: Str, line: Str) -> Text { last_line(ask(connection, line)) }
+
+// Sends each line from a client of its own, all at once, and returns their replies. The test then
+// runs many times, with the clients in different orders.
+fn race(lines: [Text]) -> List<Text> {
+  simulate(only: [], () => tasks.map_index(lines.size, i => ask("client-{i}", lines[i])))
+}
 
 test "lists the feeds" with scenarios {
   with_server(() => {
@@ -222,7 +237,7 @@ test "the warm-up takes as long as it's told to, from each start" with scenarios
     tune_and_wait("1420MHz 20MHz 8")
     _ = key_in(ask("a", "record 1 600"))
 
-    scenarios.start(["--listen", "127.0.0.1:8090", "--warm-up", "5s"])
+    restart("--warm-up 5s")
     wait(4s)
     expect ask("b", "status").starts_with("ok state=warming")
     wait(1s)
@@ -267,7 +282,7 @@ test "a wait ends even if the receiver isn't ready" with scenarios {
 
 test "a wait can outlast the minute that a client may be silent" with scenarios {
   with_server(() => {
-    scenarios.start(["--listen", "127.0.0.1:8090", "--warm-up", "3m"])
+    restart("--warm-up 3m")
     expect write_bytes("a", "wait\nsta", 4m).bytes() == "error not_now: state=untuned\n"
     expect ask("a", "tus") == "ok state=untuned"
   })
@@ -275,8 +290,7 @@ test "a wait can outlast the minute that a client may be silent" with scenarios 
 
 test "clients that tune at once each get their own band and number" with scenarios {
   with_server(() => {
-    answers =
-      simulate(only: [], () => tasks.map_index(3, i => ask("client-{i}", "tune 14{i}1MHz 2MHz 1")))
+    answers = race(List.filled_by(3, i => "tune 14{i}1MHz 2MHz 1"))
     for i, answer in answers {
       expect answer.starts_with("band sky=14{i}0000000..14{i}2000000 ")
       expect answers.count(other => other.contains("ok setup={i + 1} ")) == 1
@@ -356,8 +370,8 @@ test "a recording needs a locked receiver, still set as its client left it" with
     expect outcome("b", "tune 1660MHz 20MHz 8").starts_with("ok setup=2")
     expect ask("b", "record 2 10").starts_with("error not_now: state=locking")
     expect ask("b", "wait") == "ok setup=2"
-    expect ask("a", "record 1 10") == "error setup_changed: the receiver now has setup=2"
-    expect ask("a", "record 7 10") == "error setup_changed: the receiver now has setup=2"
+    expect ask("a", "record 1 10") == changed_to("2")
+    expect ask("a", "record 7 10") == changed_to("2")
     for seconds in [0, 86_401] {
       expect ask("b", "record 2 {seconds}").starts_with("error usage")
     }
@@ -371,8 +385,6 @@ fn setup_in(answer: Str) -> Text {
 
 fn changed_to(setup: Str) -> Text { "error setup_changed: the receiver now has setup={setup}" }
 
-fn restart() { scenarios.start(["--listen", "127.0.0.1:8090"]) }
-
 test "a setup's number from before a restart doesn't record someone else's band" with scenarios {
   with_server(() => {
     mine = setup_in(ask("a", "tune 1420MHz 20MHz 8"))
@@ -380,8 +392,7 @@ test "a setup's number from before a restart doesn't record someone else's band"
     restart()
     theirs = setup_in(ask("b", "tune 900MHz 20MHz 8"))
     expect ask("b", "wait") == "ok setup={theirs}"
-    expect ask("a", "record {mine} 600")
-      == "error setup_changed: the receiver now has setup={theirs}"
+    expect ask("a", "record {mine} 600") == changed_to(theirs)
   })
 }
 
@@ -415,11 +426,18 @@ test "only the number of the setup in force is obeyed" (upsets: [Upset; 6]) with
   })
 }
 
-test "when two recordings and a tuning race, just one wins" with scenarios {
+// Each has the band in force and the lines that race. The second line is the change, and it moves
+// no oscillator.
+const recording_races: List<(Text, List<Text>)> = [
+  ("1420MHz 20MHz 8", ["record 1 60", "tune 1420MHz 10MHz 8", "record 1 60"]),
+  ("1420MHz 4MHz 4", ["record 1 60", "shift 1"]),
+]
+
+test "when recordings race a tuning or a shift, just one wins" with scenarios {
+  (request, lines) = each(recording_races)
   with_server(() => {
-    tune_and_wait("1420MHz 20MHz 8")
-    lines = ["record 1 60", "tune 1420MHz 10MHz 8", "record 1 60"]
-    answers = simulate(only: [], () => tasks.map_index(3, i => outcome("client-{i}", lines[i])))
+    tune_and_wait(request)
+    answers = race(lines).map(answer => last_line(answer))
     expect answers.count(answer => answer.starts_with("ok")) == 1
 
     expected = if answers[1].starts_with("ok") { "2 state=ready" } else { "1 state=recording" }
@@ -584,10 +602,7 @@ test "when reports race for a name or for the last place, just one wins" with sc
     (standing, names, code) =
       each((1, ["x", "x", "x"], "name_taken"), (99, ["x", "y", "z"], "too_many"))
     _ = ask("a", List.filled_by(standing, number => "rfi add r{number} 1MHz 2MHz -90").join("\n"))
-    answers = simulate(
-      only: [],
-      () => tasks.map_index(3, i => ask("client-{i}", "rfi add {names[i]} {i} 9 -90")),
-    )
+    answers = race(List.filled_by(3, i => "rfi add {names[i]} {i} 9 -90"))
     expect answers.count(answer => answer == "ok") == 1
     expect answers.count(answer => answer.starts_with("error {code}:")) == 2
 
@@ -684,7 +699,7 @@ test "lower gains clear an overload, even one of the sampler alone" with scenari
   })
 }
 
-test "every older refusal comes before an overload" with scenarios {
+test "any other refusal comes before an overload" with scenarios {
   with_server(() => {
     everywhere = "x 0 4GHz -30"
     expect outcome("a", "tune 1420MHz 4MHz 4").starts_with("ok")
@@ -716,8 +731,7 @@ test "a spectrum that races a loud report is from before it, or is refused" with
   with_server(() => {
     tune_and_wait("1420MHz 4MHz 4")
     quiet = ask("a", "spectrum")
-    lines = ["spectrum", "rfi add x 1420MHz 1421MHz -50", "record 1 60"]
-    answers = simulate(only: [], () => tasks.map_index(3, i => ask("client-{i}", lines[i])))
+    answers = race(["spectrum", "rfi add x 1420MHz 1421MHz -50", "record 1 60"])
     expect answers[0] == quiet or answers[0] == overloaded_at(33)
     expect answers[1] == "ok"
 
@@ -727,8 +741,7 @@ test "a spectrum that races a loud report is from before it, or is refused" with
   })
 }
 
-// Waits for the receiver to settle, and then shifts it.
-fn shift(offset: Str) -> Text {
+fn wait_then_shift(offset: Str) -> Text {
   expect ask("a", "wait").starts_with("ok")
   ask("a", "shift {offset}")
 }
@@ -737,7 +750,7 @@ test "a shift keeps my gains, and is a new setup" with scenarios {
   with_server(() => {
     tune_and_wait("1420MHz 4MHz 4")
     expect outcome("a", "gain 20 10") == "ok setup=2 state=ready"
-    expect shift("25kHz") == """
+    expect wait_then_shift("25kHz") == """
       band sky=1418025000..1422025000 feed=l
       stage1 lo1=1020000000 mix1=low_side if1=398025000..402025000
       stage2 lo2=336025000 mix2=low_side if2=62000000..66000000
@@ -748,14 +761,14 @@ test "a shift keeps my gains, and is a new setup" with scenarios {
     expect ask("a", "spectrum").starts_with("error not_now: state=locking")
     expect ask("a", "wait") == "ok setup=3"
     expect ask("a", "spectrum").starts_with("channel 0 sky=1418525000 dbm=-49.6 rfi=none\n")
-    expect ask("a", "record 2 60") == "error setup_changed: the receiver now has setup=3"
+    expect ask("a", "record 2 60") == changed_to("3")
   })
 }
 
 test "a shift keeps lo1 where a fresh tuning moves it" with scenarios {
   with_server(() => {
     tune_and_wait("3335MHz 4MHz 4")
-    expect shift("+0.1MHz").starts_with("""
+    expect wait_then_shift("+0.1MHz").starts_with("""
       band sky=3333100000..3337100000 feed=s
       stage1 lo1=3730000000 mix1=high_side if1=392900000..396900000
       stage2 lo2=330900000 mix2=low_side if2=62000000..66000000
@@ -767,7 +780,7 @@ test "a shift keeps lo1 where a fresh tuning moves it" with scenarios {
 test "a flipped band goes down the sky too, for every client" with scenarios {
   with_server(() => {
     tune_and_wait("1666MHz 4MHz 4")
-    shifted = shift("-30kHz")
+    shifted = wait_then_shift("-30kHz")
     expect shifted.starts_with("band sky=1663970000..1667970000 feed=l\n")
     expect shifted.contains(" lo2=380030000 ") and shifted.contains(" flipped=true\n")
     expect ask("b", "wait") == "ok setup=2"
@@ -778,7 +791,7 @@ test "a flipped band goes down the sky too, for every client" with scenarios {
 test "a shift keeps the settings that I gave" with scenarios {
   with_server(() => {
     tune_and_wait("1420MHz 4MHz 4 l 1020MHz low_side 450MHz high_side")
-    shifted = shift("1e6")
+    shifted = wait_then_shift("1e6")
     expect shifted.starts_with("band sky=1419000000..1423000000 feed=l\n")
     expect shifted.contains(" lo2=451000000 mix2=high_side if2=48000000..52000000\n")
   })
@@ -787,15 +800,15 @@ test "a shift keeps the settings that I gave" with scenarios {
 test "shifts add up, and each rounds lo2's move by itself" with scenarios {
   with_server(() => {
     tune_and_wait("1420MHz 4MHz 4")
-    up = shift("499")
+    up = wait_then_shift("499")
     expect up.starts_with("band sky=1418000499..1422000499 feed=l\n")
     expect up.contains(" lo2=336000000 mix2=low_side if2=62000499..66000499\n")
     expect last_line(up) == "ok setup=2 state=ready"
 
-    down = shift("-1.5kHz").cut_text("ok ").0
+    down = wait_then_shift("-1.5kHz").cut_text("ok ").0
     expect down.starts_with("band sky=1417998999..1421998999 feed=l\n")
     expect down.contains(" lo2=335998000 mix2=low_side if2=62000999..66000999\n")
-    expect shift("0") == "{down}ok setup=4 state=ready"
+    expect wait_then_shift("0") == "{down}ok setup=4 state=ready"
   })
 }
 
@@ -803,14 +816,14 @@ test "a shift names the interference that it meets, and can be undone" with scen
   with_server(() => {
     tuned = ask("a", "tune 1612MHz 4MHz 4").cut_text("ok ").0
     expect not tuned.contains("rfi")
-    shifted = shift("3MHz")
+    shifted = wait_then_shift("3MHz")
     expect shifted.contains(" db1=2 db2=17 ")
     expect shifted.contains(
       "\nrfi iridium sky=1616000000..1617000000 if2=65000000..66000000 channels=3..3\n"
     )
     expect ask("a", "wait") == "ok setup=2"
     expect ask("a", "spectrum").lines()[3] == "channel 3 sky=1616500000 dbm=-23.4 rfi=iridium"
-    expect shift("-3MHz") == "{tuned}ok setup=3 state=locking ms_left=203"
+    expect wait_then_shift("-3MHz") == "{tuned}ok setup=3 state=locking ms_left=203"
   })
 }
 
@@ -840,7 +853,7 @@ test "says why a shift is refused, before any overload, and changes nothing" wit
     tune_and_wait("{center}MHz 4MHz 4")
     if each(false, true) { report("x 0 4GHz -30") }
     before = ask("a", "status")
-    expect shift(offset) == "error {reason}"
+    expect wait_then_shift(offset) == "error {reason}"
     expect ask("a", "status") == before
   })
 }
@@ -855,38 +868,24 @@ test "a shift into an overload is refused, and one out of it is taken" with scen
 
     report(loud)
     before = ask("a", "status")
-    expect shift("10MHz") == refusal
+    expect wait_then_shift("10MHz") == refusal
     expect ask("a", "status") == before
 
     withdraw("x")
-    expect setup_in(shift("10MHz")) == "3"
+    expect setup_in(wait_then_shift("10MHz")) == "3"
     report(loud)
-    expect shift("0") == refusal
-    expect last_line(shift("-10MHz")) == "ok setup=4 state=locking ms_left=210"
+    expect wait_then_shift("0") == refusal
+    expect last_line(wait_then_shift("-10MHz")) == "ok setup=4 state=locking ms_left=210"
   })
 }
 
 test "clients that shift at once each start from the last one's settings" with scenarios {
   with_server(() => {
     tune_and_wait("1420MHz 4MHz 4")
-    offsets = ["1kHz", "20kHz", "300kHz"]
-    answers =
-      simulate(only: [], () => tasks.map_index(3, i => ask("client-{i}", "shift {offsets[i]}")))
+    answers = race(["shift 1kHz", "shift 20kHz", "shift 300kHz"])
     expect answers.map(answer => setup_in(answer)).sorted() == ["2", "3", "4"]
     status = ask("a", "status")
     expect status.starts_with("band sky=1418321000..") and status.contains(" lo2=336321000 ")
-  })
-}
-
-test "when a recording and a shift race, just one wins" with scenarios {
-  with_server(() => {
-    tune_and_wait("1420MHz 4MHz 4")
-    lines = ["record 1 60", "shift 1"]
-    answers = simulate(only: [], () => tasks.map_index(2, i => outcome("client-{i}", lines[i])))
-    expect answers.count(answer => answer.starts_with("ok")) == 1
-
-    expected = if answers[1].starts_with("ok") { "2 state=ready" } else { "1 state=recording" }
-    expect outcome("a", "status").starts_with("ok setup={expected}")
   })
 }
 
@@ -930,8 +929,8 @@ test "usage and not_now come before setup_changed" with scenarios {
 test "when changes from the same setup race, just one wins" with scenarios {
   with_warm_server(() => {
     tune_and_wait("1420MHz 4MHz 4")
-    lines = ["shift 1kHz from 1", "gain 5 5 from 1", "gain auto from 1"]
-    answers = simulate(only: [], () => tasks.map_index(3, i => outcome("client-{i}", lines[i])))
+    answers = race(["shift 1kHz from 1", "gain 5 5 from 1", "gain auto from 1"])
+      .map(answer => last_line(answer))
     expect answers.count(answer => answer.starts_with("ok setup=2 ")) == 1
     expect answers.count(answer => answer == changed_to("2")) == 2
   })
@@ -985,8 +984,7 @@ test "a recording whose time is up stays spoiled, but can't become so" with scen
 test "when a stop and a loud report race, stop and status agree" with scenarios {
   with_warm_server(() => {
     tune_and_wait("1420MHz 4MHz 4")
-    lines = ["stop {key_in(ask("a", "record 1 60"))}", "rfi add {burst}"]
-    answers = simulate(only: [], () => tasks.map_index(2, i => ask("client-{i}", lines[i])))
+    answers = race(["stop {key_in(ask("a", "record 1 60"))}", "rfi add {burst}"])
     mark = if answers[0] == "ok" { "" } else { " spoiled=true" }
     expect answers == ["ok{mark}", "ok"]
     expect status_line() == "ok setup=1 state=ready{mark} overloaded=true"
@@ -1094,8 +1092,8 @@ test "a client that stops sending gets its key if it had nothing to wait for" wi
 const site_file: Text = "# site survey\n\n{fence}\n"
 
 test "a file's reports are made at each start, and it's never written" with scenarios {
-  settings = ["--listen", "127.0.0.1:8090", "--interferers", "site.txt"]
-  scenarios.run(main, settings: settings, files: [("site.txt", site_file.bytes)], () => {
+  options = "--interferers site.txt"
+  with_server(options, files: [("site.txt", site_file.bytes)], () => {
     listed = ask("a", "rfi list")
     expect listed.contains("interferer fence sky=1470000000..1471000000 dbm=-50 origin=reported\n")
     expect ask("a", "plan 1420MHz 4MHz 4").contains(" lo1=1000000000 ")
@@ -1105,7 +1103,7 @@ test "a file's reports are made at each start, and it's never written" with scen
 
     send_sigterm()
     expect scenarios.read_file("site.txt") == site_file
-    scenarios.start(settings.map(word => "{word}"))
+    restart(options)
     expect ask("b", "rfi list") == listed
   })
 }
@@ -1115,9 +1113,9 @@ test "a file that's refused or can't be read stops the server before it listens"
     ("twice.txt", `twice.txt line 4: "error name_taken: `),
     ("missing.txt", `can't read "missing.txt": no such file`),
   )
-  scenarios.run(main, autostart: false, () => {
+  with_stopped_server(() => {
     scenarios.write_file("twice.txt", "{site_file}{fence}\n")
-    ended = scenarios.run_command("--listen 127.0.0.1:8090 --interferers {file}")
+    ended = scenarios.run_command(command_line("--interferers {file}"))
     expect ended.exit_code == 2 and ended.stdout == ""
     expect ended.stderr.contains(reason)
   })
@@ -1131,15 +1129,15 @@ const files_with_cr: List<(Text, Int, Int)> = [
 
 test "a report behind a CR stops the server, and one behind a CR LF is loaded" with scenarios {
   (contents, line, reports) = each(files_with_cr)
-  settings = "--listen 127.0.0.1:8090 --interferers site.txt"
-  scenarios.run(main, autostart: false, () => {
+  options = "--interferers site.txt"
+  with_stopped_server(() => {
     scenarios.write_file("site.txt", contents)
-    server = scenarios.start_command(settings)
+    server = scenarios.start_command(command_line(options))
     expect server.wait_for_exit(1s) == 2 and server.stdout() == ""
     expect server.stderr().contains("site.txt line {line}: ")
 
     scenarios.write_file("site.txt", contents.replace("\r", "\r\n"))
-    scenarios.start(settings.words().map(word => "{word}"))
+    restart(options)
     expect ask("a", "rfi list").count(" origin=reported\n") == reports
   })
 }
