@@ -1,122 +1,30 @@
 // These tests run the real main on a simulated network and clock, so a wait takes no time and a
 // race can be repeated.
 import net
-import tasks
 import server/scenarios { checkpoint, close, send_sigterm, wait, write_bytes }
-import ./band { Hz, mhz }
-import ./interference { built_in }
-import ./planner { Request }
-import ./slice { ChannelCount }
+import ./scenes/client {
+  ask, changed_to, fence, key_in, last_line, outcome, overloaded_at, race, refused_requests, report,
+  setup_in, status_line, tune_and_wait, wait_then_shift, withdraw,
+}
 
 // The server's arguments: the address that the tests connect to, and then `options`.
 fn command_line(options: Str) -> Text { "--listen 127.0.0.1:{scenarios.port} {options}".trim() }
 
 // Until it's restarted, the server numbers its setups from 1.
-fn with_server(options: Str = "", files: [(Str, [u8])] = [], scenario: fn()) {
+pub fn with_server(options: Str = "", files: [(Str, [u8])] = [], scenario: fn()) {
   Random.below.answer_next(0)
   arguments = command_line(options)
   scenarios.run(main, settings: arguments.words().list(), files: files, scenario)
 }
 
-fn with_warm_server(scenario: fn()) { with_server("--warm-up 0s", scenario) }
+pub fn with_warm_server(scenario: fn()) { with_server("--warm-up 0s", scenario) }
 
 // For a test that starts the server itself.
 fn with_stopped_server(scenario: fn()) { scenarios.run(main, autostart: false, scenario) }
 
 // Starts the server, in place of any that's running.
-fn restart(options: Str = "") {
+pub fn restart(options: Str = "") {
   scenarios.start(command_line(options).words().map(word => "{word}"))
-}
-
-// Sends a line on the named connection, which stays open, and returns what arrives within a minute,
-// without its last newline. A reply takes 100 ms of simulated time.
-fn ask(connection: Str, line: Str) -> Text {
-  write_bytes(connection, "{line}\n", 1m).bytes().utf8_lossy().trim_suffix("\n")
-}
-
-fn last_line(answer: Str) -> Text { answer.lines().last() else panic("there was no reply") }
-
-// The line that ends the reply.
-fn outcome(connection: Str, line: Str) -> Text { last_line(ask(connection, line)) }
-
-// Sends each line from a client of its own, all at once, and returns their replies. The test then
-// runs many times, with the clients in different orders.
-fn race(lines: [Text]) -> List<Text> {
-  simulate(only: [], () => tasks.map_index(lines.size, i => ask("client-{i}", lines[i])))
-}
-
-test "lists the feeds" with scenarios {
-  with_server(() => {
-    expect ask("a", "feeds") == """
-      feed vhf pass=50000000..250000000 reach=40000000..260000000
-      feed uhf pass=544000000..1088000000 reach=514000000..1118000000
-      feed l pass=856000000..1712000000 reach=816000000..1752000000
-      feed s pass=1750000000..3500000000 reach=1700000000..3550000000
-      ok
-      """
-  })
-}
-
-test "plans a band" with scenarios {
-  with_server(() => {
-    expect ask("a", "plan 1420.405752MHz 20MHz 8") == """
-      band sky=1410405752..1430405752 feed=l
-      stage1 lo1=1020000000 mix1=low_side if1=390405752..410405752
-      stage2 lo2=336406000 mix2=low_side if2=53999752..73999752
-      output channels=8 width=2500000 flipped=false
-      ok
-      """
-  })
-}
-
-test "plans with the client's own settings" with scenarios {
-  with_server(() => {
-    expect ask("a", "plan 1420MHz 20MHz 8 l 1030MHz low_side 460MHz high_side") == """
-      band sky=1410000000..1430000000 feed=l
-      stage1 lo1=1030000000 mix1=low_side if1=380000000..400000000
-      stage2 lo2=460000000 mix2=high_side if2=60000000..80000000
-      output channels=8 width=2500000 flipped=true
-      ok
-      """
-  })
-}
-
-test "a plan shows where interference will land in a flipped band" with scenarios {
-  with_server(() => {
-    expect ask("a", "plan 1610MHz 20MHz 10 l 2010MHz high_side 336MHz low_side") == """
-      band sky=1600000000..1620000000 feed=l
-      stage1 lo1=2010000000 mix1=high_side if1=390000000..410000000
-      stage2 lo2=336000000 mix2=low_side if2=54000000..74000000
-      output channels=10 width=2000000 flipped=true
-      rfi glonass_l1 sky=1600000000..1606000000 if2=68000000..74000000 channels=7..9
-      rfi iridium sky=1616000000..1620000000 if2=54000000..58000000 channels=0..1
-      ok
-      """
-  })
-}
-
-test "tunes around Iridium, unless it's given settings or can't" with scenarios {
-  with_server(() => {
-    expect ask("a", "tune 1666MHz 4MHz 4").starts_with("""
-      band sky=1664000000..1668000000 feed=l
-      stage1 lo1=2110000000 mix1=high_side if1=442000000..446000000
-      stage2 lo2=380000000 mix2=low_side if2=62000000..66000000
-      output channels=4 width=1000000 flipped=true
-      gain db1=30 db2=17 if1_dbm=-22 if2_dbm=-12
-      ok
-      """)
-
-    given = ask("a", "tune 1666MHz 4MHz 4 l 2070MHz high_side 340MHz low_side")
-    expect given.contains(" lo1=2070000000 ") and given.contains(" db1=2 ")
-
-    expect ask("a", "tune 1612.231MHz 32MHz 8").starts_with("""
-      band sky=1596231000..1628231000 feed=l
-      stage1 lo1=2010000000 mix1=high_side if1=381769000..413769000
-      stage2 lo2=333769000 mix2=low_side if2=48000000..80000000
-      output channels=8 width=4000000 flipped=true
-      gain db1=2 db2=17 if1_dbm=-22 if2_dbm=-12
-      """)
-  })
 }
 
 test "every reply names the same channels when the first mixer adds" with scenarios {
@@ -137,86 +45,6 @@ test "every reply names the same channels when the first mixer adds" with scenar
     expect ask("a", "spectrum").lines().filter_map(line => line.cut_text(" rfi=").1)
       == ["fm_radio", "fm_radio", "none", "airband"]
   })
-}
-
-const refused_requests: List<(Text, Text)> = [
-  (
-    "1420MHz 1MHz 3",
-    "uneven: a channel must be an even number of hertz wide, so try a width of 999996 or 1000002",
-  ),
-  ("1420MHz 5 3", "uneven: a channel must be an even number of hertz wide, so try a width of 6"),
-  ("0 1000GHz 1", "no_feed: no feed covers all of that band"),
-  ("1420MHz 100MHz 1", "too_wide: no setting fits that band into 16000000..112000000"),
-  ("2620MHz 20MHz 1", "mirror: the sky at 1810000000..1830000000 would land in the channels too"),
-  (
-    "900MHz 20MHz 1 l 1300MHz high_side 336MHz low_side",
-    "mirror: the sky at 1690000000..1710000000 would land in the channels too",
-  ),
-  (
-    "900MHz 20MHz 1 l 1000GHz sum 336MHz low_side",
-    "oscillator: lo1 makes 100000000..4000000000 in steps of 10000000",
-  ),
-  (
-    "900MHz 20MHz 1 s 500MHz low_side 336MHz low_side",
-    "no_feed: that feed doesn't cover all of that band",
-  ),
-  (
-    "900MHz 20MHz 1 l 500MHz sum 336MHz low_side",
-    "filter: if1=1390000000..1410000000 isn't within 345000000..455000000",
-  ),
-  (
-    "900MHz 20MHz 1 l 500MHz low_side 336MHz sum",
-    "filter: if2=726000000..746000000 isn't within 16000000..112000000",
-  ),
-]
-
-test "says why a request is refused" with scenarios {
-  with_server(() => {
-    for (request, reason) in refused_requests {
-      expect ask("a", "plan {request}") == "error {reason}"
-      expect ask("a", "tune {request}") == "error {reason}"
-    }
-
-    wait(30s)
-    expect ask("a", "status") == "ok state=untuned"
-  })
-}
-
-// The widths that the refusal of an uneven request suggests, or else the width that was asked for.
-fn widths_to_try(center: Int, width: Int, channels: Int) -> List<Int> {
-  answer = outcome("a", "plan {center} {width} {channels}")
-  advice = answer.strip_prefix("error uneven:") else return [width]
-  advice.words().filter_map(word => word.to_int())
-}
-
-test "the widest band in the most channels is told a width that works" with scenarios {
-  with_server(() => {
-    expect widths_to_try(1_420_000_000, 96_000_000, 4096)
-      .any(width => outcome("a", "plan 1420MHz {width} 4096") == "ok")
-  })
-}
-
-type SkyMegahertz = Int where 50 <= it <= 3500
-
-// The widest band at a center is up against a feed's edge, a filter's or a mirror.
-test "a band that can be tuned is told a width that works, in any number of channels" (
-  megahertz: SkyMegahertz,
-  channels: ChannelCount,
-) with scenarios {
-  center = megahertz * mhz
-  widths = List.filled_by(96, at => (at + 1) * mhz)
-  widest = widths.last_where(width => can_tune(center, width, 1)) else return
-  with_server(() => {
-    expect widths_to_try(center, widest, channels).any(width => can_tune(center, width, channels))
-  })
-}
-
-fn can_tune(center: Hz, width: Hz, channels: ChannelCount) -> Bool {
-  _ = planner.plan(Request { center, width, channels, route: none }, built_in) catch _ {
-    return false
-  }
-
-  true
 }
 
 test "a tuning warms up and locks, and every client sees it" with scenarios {
@@ -298,15 +126,6 @@ test "clients that tune at once each get their own band and number" with scenari
   })
 }
 
-fn tune_and_wait(request: Str) {
-  expect outcome("a", "tune {request}").starts_with("ok")
-  expect ask("a", "wait").starts_with("ok")
-}
-
-fn key_in(answer: Str) -> Text {
-  answer.strip_prefix("ok key=") else panic("it isn't recording")
-}
-
 test "a recording outlives its connection, and only its key stops it" with scenarios {
   with_server(() => {
     tune_and_wait("1420MHz 20MHz 8")
@@ -377,13 +196,6 @@ test "a recording needs a locked receiver, still set as its client left it" with
     }
   })
 }
-
-fn setup_in(answer: Str) -> Text {
-  last_line(answer).words().filter_map(word => word.strip_prefix("setup=")).first()
-    else panic("it names no setup")
-}
-
-fn changed_to(setup: Str) -> Text { "error setup_changed: the receiver now has setup={setup}" }
 
 test "a setup's number from before a restart doesn't record someone else's band" with scenarios {
   with_server(() => {
@@ -514,10 +326,6 @@ test "a spectrum needs a locked receiver, and can be read during a recording" wi
   })
 }
 
-fn report(words: Str) { expect ask("reporter", "rfi add {words}") == "ok" }
-
-fn withdraw(name: Str) { expect ask("reporter", "rfi remove {name}") == "ok" }
-
 test "every client sees the reports, in order of low edge and then of name" with scenarios {
   with_server(() => {
     before = ask("b", "rfi list")
@@ -611,12 +419,6 @@ test "when reports race for a name or for the last place, just one wins" with sc
       expect listed.contains("interferer {names[i]} sky={i}..9 ") == (answer == "ok")
     }
   })
-}
-
-const fence: Text = "fence 1470MHz 1471MHz -50"
-
-fn overloaded_at(dbm: Int) -> Text {
-  "error overload: the second mixer would get {dbm} dBm, and can take -10"
 }
 
 test "a report overloads the setup in force, until another tuning avoids it" with scenarios {
@@ -739,11 +541,6 @@ test "a spectrum that races a loud report is from before it, or is refused" with
     status = outcome("a", "status")
     expect status.starts_with("ok setup=1 state={state} ") and status.ends_with(" overloaded=true")
   })
-}
-
-fn wait_then_shift(offset: Str) -> Text {
-  expect ask("a", "wait").starts_with("ok")
-  ask("a", "shift {offset}")
 }
 
 test "a shift keeps my gains, and is a new setup" with scenarios {
@@ -937,14 +734,6 @@ test "when changes from the same setup race, just one wins" with scenarios {
 }
 
 const burst: Text = "x 1419MHz 1420MHz -30"
-
-// The line that ends a status, with N for any time that's left.
-fn status_line() -> Text {
-  outcome("watcher", "status")
-    .words()
-    .map(word => if word.starts_with("ms_left=") { "ms_left=N" } else { word })
-    .join(" ")
-}
 
 test "an overload spoils my recording, even once it has passed" with scenarios {
   with_warm_server(() => {
