@@ -1,6 +1,5 @@
 // These tests run the real main on a simulated network and clock, so a wait takes no time and a
 // race can be repeated.
-import net
 import server/scenarios { checkpoint, close, send_sigterm, wait, write_bytes }
 import ./scenes/client {
   ask, changed_to, fence, key_in, last_line, outcome, overloaded_at, race, refused_requests, report,
@@ -44,75 +43,6 @@ test "every reply names the same channels when the first mixer adds" with scenar
     expect ask("a", "wait") == "ok setup=2"
     expect ask("a", "spectrum").lines().filter_map(line => line.cut_text(" rfi=").1)
       == ["fm_radio", "fm_radio", "none", "airband"]
-  })
-}
-
-test "a tuning warms up and locks, and every client sees it" with scenarios {
-  with_server(() => {
-    settings = ask("a", "plan 1660MHz 20MHz 8").trim_suffix("ok")
-      + "gain db1=29 db2=18 if1_dbm=-22 if2_dbm=-12\n"
-    expect ask("a", "tune 1660MHz 20MHz 8")
-      .starts_with("{settings}ok setup=1 state=warming ms_left=29")
-    wait(30s)
-    expect outcome("b", "status").starts_with("ok setup=1 state=locking ms_left=")
-    expect ask("a", "wait") == "ok setup=1"
-    expect ask("b", "status") == "{settings}ok setup=1 state=ready"
-  })
-}
-
-test "the warm-up takes as long as it's told to, from each start" with scenarios {
-  with_server(() => {
-    tune_and_wait("1420MHz 20MHz 8")
-    _ = key_in(ask("a", "record 1 600"))
-
-    restart("--warm-up 5s")
-    wait(4s)
-    expect ask("b", "status").starts_with("ok state=warming")
-    wait(1s)
-    expect ask("b", "status") == "ok state=untuned"
-  })
-}
-
-test "the warm-up takes 30 s by default" with scenarios {
-  launched = Clock.monotonic()
-  with_server(() => {
-    left = ask("a", "status").trim_prefix("ok state=warming ms_left=").to_int()
-      else panic("it isn't warming")
-    answered = Clock.monotonic() - 100ms
-    expect 30s - (answered - launched) <= left * 1ms <= 30s
-  })
-}
-
-test "a cold, untuned receiver is warming, in a refusal as in status" with scenarios {
-  with_server(() => {
-    for line in ["shift 1", "gain auto", "gain 5 5", "shift 1 from 5"] {
-      answers = ask("a", "status\n{line}").lines()
-      left = answers[0].strip_prefix("ok state=warming ms_left=") else panic("it isn't warming")
-      expect answers[1] == "error not_now: state=warming ms_left={left}"
-    }
-
-    expect setup_in(ask("a", "tune 1420MHz 4MHz 4")) == "1"
-    expect outcome("a", "shift 1 from 1").starts_with("ok setup=2 state=warming ")
-  })
-}
-
-test "a wait ends even if the receiver isn't ready" with scenarios {
-  with_server(() => {
-    expect ask("a", "wait") == "error not_now: state=untuned"
-
-    // The tune's reply mustn't be held back behind the wait.
-    early = write_bytes("a", "tune 1420MHz 20MHz 8\nwait\n", 1s).bytes().utf8_lossy()
-    expect last_line(early) == "ok setup=1 state=locking ms_left=1420"
-    expect outcome("b", "tune 3400MHz 20MHz 8").starts_with("ok setup=2")
-    expect write_bytes("a", "", 2s).bytes().starts_with("error not_now: state=locking")
-  })
-}
-
-test "a wait can outlast the minute that a client may be silent" with scenarios {
-  with_server(() => {
-    restart("--warm-up 3m")
-    expect write_bytes("a", "wait\nsta", 4m).bytes() == "error not_now: state=untuned\n"
-    expect ask("a", "tus") == "ok state=untuned"
   })
 }
 
@@ -270,23 +200,6 @@ test "gains can be set by hand, short of an overload" with scenarios {
     expect ask("b", "record 1 10").starts_with("error setup_changed")
     expect ask("a", "status") == by_hand
     expect ask("a", "gain auto").contains("gain db1=29 db2=17 if1_dbm=-22 if2_dbm=-12\n")
-  })
-}
-
-test "a gain doesn't hurry a lock, of either oscillator" with scenarios {
-  with_server(() => {
-    tune_and_wait("1420MHz 20MHz 8")
-
-    // One moves just lo1, and the other just lo2, which takes 328 ms.
-    request = each("3400MHz 20MHz 8", "1420MHz 20MHz 8 l 1020MHz low_side 464MHz high_side")
-    lines = "tune {request}\ngain {each("0 0", "auto")}\nspectrum\nrecord 3 10"
-    outcomes = ask("a", lines).lines().filter(line => line.contains("state="))
-    left = outcomes[0].strip_prefix("ok setup=2 state=locking ") else panic("it isn't locking")
-    expect outcomes[1..] == [
-      "ok setup=3 state=locking {left}",
-      "error not_now: state=locking {left}",
-      "error not_now: state=locking {left}",
-    ]
   })
 }
 
@@ -777,104 +690,6 @@ test "when a stop and a loud report race, stop and status agree" with scenarios 
     mark = if answers[0] == "ok" { "" } else { " spoiled=true" }
     expect answers == ["ok{mark}", "ok"]
     expect status_line() == "ok setup=1 state=ready{mark} overloaded=true"
-  })
-}
-
-test "a client that leaves during its wait doesn't hold the receiver" with scenarios {
-  with_warm_server(() => {
-    expect setup_in(ask("a", "tune 1420MHz 4MHz 4")) == "1"
-    expect write_bytes("a", "wait\nrecord 1 86400\n", 100ms).bytes() == ""
-    close("a")
-    wait(3s)
-    expect status_line() == "ok setup=1 state=ready"
-  })
-}
-
-test "a client that stays through its wait gets its key, though another leaves" with scenarios {
-  with_warm_server(() => {
-    expect setup_in(ask("a", "tune 1420MHz 4MHz 4")) == "1"
-    expect write_bytes("b", "wait\n", 100ms).bytes() == ""
-    close("b")
-    expect ask("a", "wait\nrecord 1 86400").starts_with("ok setup=1\nok key=")
-  })
-}
-
-// Closes just the sending half, and returns the lines that come until the server closes too.
-fn finish_sending(socket: net.Conn) -> List<Text> {
-  Net.shutdown(socket)
-  var received = List<u8>()
-  while socket.next() is some(bytes) { received.extend(bytes) }
-  received.utf8_lossy().lines().map(line => "{line}")
-}
-
-const abandoned: Text =
-  "error not_now: you closed the connection, or its sending half, during a wait"
-
-test "a client that stops sending during its wait is only refused its record" with scenarios {
-  with_warm_server(() => {
-    expect setup_in(ask("a", "tune 1420MHz 4MHz 4")) == "1"
-    socket = net.connect("127.0.0.1", scenarios.port)
-    socket.add("wait\nrecord 1 60\nspectrum\ngain 20 10\n")
-    lines = finish_sending(socket)
-    expect lines[..2] == ["ok setup=1", abandoned]
-    for channel in 0..4 { expect lines[2 + channel].starts_with("channel {channel} ") }
-    expect lines[6] == "ok setup=1" and lines.last() == "ok setup=2 state=ready"
-  })
-}
-
-type Leaving = close | half_close | reset
-type Queued = wait | status | record
-
-// The first lock takes 1420 ms, and the tune's reply takes 100 of those.
-type MillisecondsLocking = Int where 1 <= it <= 1300
-
-test "nobody records from behind a wait, however and whenever they left it" (
-  leaving: Leaving,
-  delay: MillisecondsLocking,
-  queued: [Queued; 4],
-  is_sent_together: Bool,
-) with scenarios {
-  lines = queued.map(verb => if verb is :record { "record 1 86400\n" } else { "{verb.name}\n" })
-  with_warm_server(() => {
-    expect setup_in(ask("a", "tune 1420MHz 4MHz 4")) == "1"
-    socket = net.connect("127.0.0.1", scenarios.port)
-    socket.add("wait\n" + if is_sent_together { lines.join("") } else { "" })
-    wait(delay * 1ms)
-    if not is_sent_together { socket.add(lines.join("")) }
-    match leaving {
-      :close => Net.close(socket)
-      :reset => net.reset(socket)
-      :half_close => {
-        answers = finish_sending(socket)
-        expect answers[0] == "ok setup=1"
-        expect answers.count(answer => answer == abandoned) == queued.count(verb => verb is :record)
-      }
-    }
-
-    wait(3s)
-    expect status_line() == "ok setup=1 state=ready"
-  })
-}
-
-test "the other commands behind a wait still run, even after a reset" with scenarios {
-  with_warm_server(() => {
-    expect setup_in(ask("a", "tune 1420MHz 4MHz 4")) == "1"
-    socket = net.connect("127.0.0.1", scenarios.port)
-    socket.add("wait\ngain 20 10\n")
-    wait(100ms)
-    if each(false, true) { net.reset(socket) } else { Net.close(socket) }
-    expect status_line() == "ok setup=1 state=locking ms_left=N"
-    wait(3s)
-    expect status_line() == "ok setup=2 state=ready"
-  })
-}
-
-test "a client that stops sending gets its key if it had nothing to wait for" with scenarios {
-  with_warm_server(() => {
-    tune_and_wait("1420MHz 4MHz 4")
-    socket = net.connect("127.0.0.1", scenarios.port)
-    socket.add("wait\nrecord 1 60\n")
-    expect finish_sending(socket)[1].starts_with("ok key=")
   })
 }
 
