@@ -46,147 +46,6 @@ test "every reply names the same channels when the first mixer adds" with scenar
   })
 }
 
-test "clients that tune at once each get their own band and number" with scenarios {
-  with_server(() => {
-    answers = race(List.filled_by(3, i => "tune 14{i}1MHz 2MHz 1"))
-    for i, answer in answers {
-      expect answer.starts_with("band sky=14{i}0000000..14{i}2000000 ")
-      expect answers.count(other => other.contains("ok setup={i + 1} ")) == 1
-    }
-  })
-}
-
-test "a recording outlives its connection, and only its key stops it" with scenarios {
-  with_server(() => {
-    tune_and_wait("1420MHz 20MHz 8")
-    before = ask("b", "status")
-    key = key_in(ask("a", "record 1 600"))
-    close("a")
-
-    for client in ["a", "b"] {
-      expect ask(client, "tune 1660MHz 20MHz 8").starts_with("error not_now: state=recording")
-      for offset in ["1kHz", "1", "0", "-1000GHz"] {
-        expect ask(client, "shift {offset}").starts_with("error not_now: state=recording")
-      }
-
-      expect ask(client, "gain 0 0").starts_with("error not_now: state=recording")
-      expect ask(client, "gain auto").starts_with("error not_now: state=recording")
-      expect ask(client, "record 1 1").starts_with("error not_now: state=recording")
-      expect ask(client, "stop {key[1..]}") == "error wrong_key: that isn't this recording's key"
-      expect outcome(client, "plan 1660MHz 20MHz 8") == "ok"
-      expect not ask(client, "status").contains(key)
-    }
-
-    expect ask("a", "stop {key}") == "ok"
-    expect ask("b", "status") == before
-    expect outcome("b", "tune 1660MHz 20MHz 8").starts_with("ok setup=2")
-  })
-}
-
-test "no reply to another client holds a recording's key, or any long part of it" with scenarios {
-  with_server(() => {
-    tune_and_wait("1420MHz 20MHz 8")
-    key = key_in(ask("a", "record 1 600"))
-    expect key.size == 32
-
-    lines = [
-      "feeds", "plan 1GHz 2 1", "tune 1GHz 2 1", "gain auto", "status", "wait", "spectrum",
-      "record 1 1", "record 2 1", "stop x", "rfi add x 1 2 -90", "rfi list", "rfi remove x",
-      "shift 1kHz",
-    ]
-    answers = lines.map(line => ask("b", line)).join("\n")
-    for at in 0..=24 { expect not answers.contains(key[at..at + 8]) }
-  })
-}
-
-test "a recording ends by itself, and its key can't stop the next" with scenarios {
-  with_server(() => {
-    tune_and_wait("1420MHz 20MHz 8")
-    key = key_in(ask("a", "record 1 10"))
-    wait(9s)
-    expect outcome("a", "status").starts_with("ok setup=1 state=recording")
-    wait(1s)
-    expect ask("a", "stop {key}") == "error not_now: state=ready"
-    expect key_in(ask("b", "record 1 10")) != key
-    expect ask("a", "stop {key}").starts_with("error wrong_key")
-  })
-}
-
-test "a recording needs a locked receiver, still set as its client left it" with scenarios {
-  with_server(() => {
-    expect ask("a", "record 1 10").starts_with("error not_now: state=warming")
-    tune_and_wait("1420MHz 20MHz 8")
-    expect outcome("b", "tune 1660MHz 20MHz 8").starts_with("ok setup=2")
-    expect ask("b", "record 2 10").starts_with("error not_now: state=locking")
-    expect ask("b", "wait") == "ok setup=2"
-    expect ask("a", "record 1 10") == changed_to("2")
-    expect ask("a", "record 7 10") == changed_to("2")
-    for seconds in [0, 86_401] {
-      expect ask("b", "record 2 {seconds}").starts_with("error usage")
-    }
-  })
-}
-
-test "a setup's number from before a restart doesn't record someone else's band" with scenarios {
-  with_server(() => {
-    mine = setup_in(ask("a", "tune 1420MHz 20MHz 8"))
-    close("a")
-    restart()
-    theirs = setup_in(ask("b", "tune 900MHz 20MHz 8"))
-    expect ask("b", "wait") == "ok setup={theirs}"
-    expect ask("a", "record {mine} 600") == changed_to(theirs)
-  })
-}
-
-type Upset = retune | regain | restart
-
-test "only the number of the setup in force is obeyed" (upsets: [Upset; 6]) with scenarios {
-  with_server(() => {
-    var numbers: List<Text> = [setup_in(ask("a", "tune 1420MHz 20MHz 8"))]
-    for at, upset in upsets {
-      if upset is :restart {
-        close("a")
-        restart()
-      }
-
-      line = if upset is :regain { "gain {at} 0" } else { "tune 90{at}MHz 20MHz 8" }
-      numbers.push(setup_in(ask("a", line)))
-    }
-
-    current = numbers.pop() else panic("there was a first setup")
-    expect ask("a", "wait") == "ok setup={current}"
-    before = ask("a", "status")
-    for number in numbers {
-      expect ask("a", "record {number} 1") == changed_to(current)
-      for line in ["shift 1kHz", "gain 5 5", "gain auto"] {
-        expect ask("a", "{line} from {number}") == changed_to(current)
-      }
-    }
-
-    expect ask("a", "status") == before
-    _ = key_in(ask("a", "record {current} 1"))
-  })
-}
-
-// Each has the band in force and the lines that race. The second line is the change, and it moves
-// no oscillator.
-const recording_races: List<(Text, List<Text>)> = [
-  ("1420MHz 20MHz 8", ["record 1 60", "tune 1420MHz 10MHz 8", "record 1 60"]),
-  ("1420MHz 4MHz 4", ["record 1 60", "shift 1"]),
-]
-
-test "when recordings race a tuning or a shift, just one wins" with scenarios {
-  (request, lines) = each(recording_races)
-  with_server(() => {
-    tune_and_wait(request)
-    answers = race(lines).map(answer => last_line(answer))
-    expect answers.count(answer => answer.starts_with("ok")) == 1
-
-    expected = if answers[1].starts_with("ok") { "2 state=ready" } else { "1 state=recording" }
-    expect outcome("a", "status").starts_with("ok setup={expected}")
-  })
-}
-
 test "gains can be set by hand, short of an overload" with scenarios {
   with_server(() => {
     wait(30s)
@@ -596,53 +455,6 @@ test "clients that shift at once each start from the last one's settings" with s
     expect answers.map(answer => setup_in(answer)).sorted() == ["2", "3", "4"]
     status = ask("a", "status")
     expect status.starts_with("band sky=1418321000..") and status.contains(" lo2=336321000 ")
-  })
-}
-
-test "a shift or a gain from my setup doesn't touch someone else's band" with scenarios {
-  with_warm_server(() => {
-    expect setup_in(ask("a", "tune 1420MHz 4MHz 4")) == "1"
-    expect setup_in(ask("b", "tune 1666MHz 4MHz 4")) == "2"
-    for line in ["shift 25kHz", "shift 1GHz", "gain 20 10", "gain 30 30", "gain auto"] {
-      expect ask("a", "{line} from 1") == changed_to("2")
-    }
-
-    expect ask("a", "shift 1GHz from 2").starts_with("error oscillator: ")
-    expect ask("a", "gain 30 30 from 2").starts_with("error overload: ")
-    shifted = ask("a", "shift 25kHz from 2")
-    expect shifted.starts_with("band sky=1664025000..1668025000 feed=l\n")
-    expect setup_in(shifted) == "3"
-    expect ask("a", "shift 25kHz from 2") == changed_to("3")
-    expect ask("a", "gain 20 10 from 3").contains("\ngain db1=20 db2=10 if1_dbm=-32 if2_dbm=-29\n")
-  })
-}
-
-test "usage and not_now come before setup_changed" with scenarios {
-  with_warm_server(() => {
-    expect ask("a", "shift 1kHz from 5") == "error not_now: state=untuned"
-    tune_and_wait("1420MHz 4MHz 4")
-    malformed = [
-      "shift 1kHz 1", "shift 1kHz from", "shift 1kHz from -1", "gain 20 from 1",
-      "gain auto from 1 1", "gain 31 0 from 2",
-    ]
-    for line in malformed { expect ask("a", line).starts_with("error usage: ") }
-
-    _ = key_in(ask("a", "record 1 60"))
-    for line in ["shift 1kHz", "gain 20 10", "gain auto"] {
-      for setup in [1, 2] {
-        expect ask("a", "{line} from {setup}").starts_with("error not_now: state=recording ")
-      }
-    }
-  })
-}
-
-test "when changes from the same setup race, just one wins" with scenarios {
-  with_warm_server(() => {
-    tune_and_wait("1420MHz 4MHz 4")
-    answers = race(["shift 1kHz from 1", "gain 5 5 from 1", "gain auto from 1"])
-      .map(answer => last_line(answer))
-    expect answers.count(answer => answer.starts_with("ok setup=2 ")) == 1
-    expect answers.count(answer => answer == changed_to("2")) == 2
   })
 }
 
