@@ -1,5 +1,5 @@
 // The claims hold for any figures, so only a test ties these to README.md and NOTES.md. The feeds'
-// are in main.tests.
+// are in scenes/planning.tests.
 test "the parts have the figures that are published" {
   expect Oscillator.lo1.range == Band { low: 100_000_000, high: 4_000_000_000 }
   expect Oscillator.lo2.range == Band { low: 250_000_000, high: 550_000_000 }
