@@ -1,11 +1,8 @@
 // These tests run the real main on a simulated network and clock, so a wait takes no time and a
 // race can be repeated. This file has the ways to start the server, and tests how it starts and
 // stops. The commands are tested in src/scenes/, which has a file for each subject.
-import server/scenarios { checkpoint, close, send_sigterm, wait, write_bytes }
-import ./scenes/client {
-  ask, changed_to, fence, key_in, last_line, outcome, overloaded_at, race, refused_requests, report,
-  setup_in, status_line, tune_and_wait, wait_then_shift, withdraw,
-}
+import server/scenarios { checkpoint, send_sigterm, write_bytes }
+import ./scenes/client { ask, fence, report, withdraw }
 
 const site_file: Text = "# site survey\n\n{fence}\n"
 
@@ -35,6 +32,20 @@ pub fn restart(options: Str = "") {
   scenarios.start(command_line(options).words().map(word => "{word}"))
 }
 
+test "a negative warm-up stops the server before it listens" with scenarios {
+  with_stopped_server(() => {
+    ended = scenarios.run_command(command_line("--warm-up -1s"))
+    expect ended.exit_code == 2 and ended.stdout == ""
+  })
+}
+
+test "a second server on the same port stops before it listens" with scenarios {
+  with_warm_server(() => {
+    ended = scenarios.run_command(command_line("--warm-up 0s"))
+    expect ended.exit_code == 1 and ended.stdout == ""
+  })
+}
+
 test "a file's reports are made at each start, and it's never written" with scenarios {
   options = "--interferers site.txt"
   with_server(options, files: [("site.txt", site_file.bytes)], () => {
@@ -62,6 +73,22 @@ test "a file that's refused or can't be read stops the server before it listens"
     ended = scenarios.run_command(command_line("--interferers {file}"))
     expect ended.exit_code == 2 and ended.stdout == ""
     expect ended.stderr.contains(reason)
+  })
+}
+
+test "says just what's wrong with a line of the file" with scenarios {
+  (contents, reason) = each(
+    (
+      "a 1 2 -29",
+      "usage: NAME LOW HIGH DBM, where NAME is 1 to 24 of a-z, 0-9 and _ and isn't none, LOW is below HIGH, HIGH is at most 4GHz, and DBM is a whole number from -150 to -30",
+    ),
+    ("# a\rb", "usage: a line ends at LF, and may only have a CR as its last byte"),
+    ("iridium 1 2 -90", "name_taken: another interferer has that name"),
+  )
+  with_stopped_server(() => {
+    scenarios.write_file("site.txt", contents)
+    ended = scenarios.run_command(command_line("--interferers site.txt"))
+    expect ended.stderr.ends_with("site.txt line 1: \"error {reason}\"\n")
   })
 }
 

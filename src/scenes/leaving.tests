@@ -52,6 +52,16 @@ test "a client that stops sending during its wait is only refused its record" wi
   })
 }
 
+test "behind a wait that I left, only usage comes before that refusal" with scenarios {
+  with_warm_server(() => {
+    expect setup_in(ask("a", "tune 1420MHz 4MHz 4")) == "1"
+    socket = net.connect("127.0.0.1", scenarios.port)
+    socket.add("wait\nrecord 1 0\nrecord 2 60\n")
+    expect finish_sending(socket)
+      == ["ok setup=1", "error usage: record SETUP SECONDS, for 1 to 86400 seconds", abandoned]
+  })
+}
+
 test "nobody records from behind a wait, however and whenever they left it" (
   leaving: Leaving,
   delay: MillisecondsLocking,

@@ -2,7 +2,7 @@
 import server/scenarios { wait }
 import /src/band { Hz, mhz }
 import /src/interference { built_in }
-import /src/main { with_server }
+import /src/main { with_server, with_warm_server }
 import /src/planner { Request }
 import /src/slice { ChannelCount }
 import ./client { ask, outcome, refused_requests }
@@ -107,6 +107,13 @@ test "says why a request is refused" with scenarios {
 
     wait(30s)
     expect ask("a", "status") == "ok state=untuned"
+  })
+}
+
+test "a band that would get into the channels twice is its own mirror" with scenarios {
+  with_warm_server(() => {
+    expect ask("a", "plan 52MHz 2MHz 1 vhf 400MHz sum 400MHz low_side")
+      == "error mirror: the sky at 51000000..53000000 would land in the channels too"
   })
 }
 

@@ -1,8 +1,9 @@
 // Moving the band in force with `shift`.
 import server/scenarios { wait, write_bytes }
-import /src/main { with_server }
+import /src/main { with_server, with_warm_server }
 import ./client {
-  ask, changed_to, last_line, outcome, race, report, setup_in, tune_and_wait, wait_then_shift,
+  ask, changed_to, key_in, last_line, outcome, race, report, setup_in, tune_and_wait,
+  wait_then_shift,
 }
 
 test "a shift keeps my gains, and is a new setup" with scenarios {
@@ -83,6 +84,48 @@ test "a shift names the interference that it meets, and can be undone" with scen
     expect ask("a", "wait") == "ok setup=2"
     expect ask("a", "spectrum").lines()[3] == "channel 3 sky=1616500000 dbm=-23.4 rfi=iridium"
     expect wait_then_shift("-3MHz") == "{tuned}ok setup=3 state=locking ms_left=203"
+  })
+}
+
+test "I can follow a line, by recording, stopping and shifting in turn" with scenarios {
+  with_warm_server(() => {
+    tune_and_wait("1420MHz 4MHz 4")
+    var shifted = ""
+    for setup in 1..=3 {
+      key = key_in(ask("a", "record {setup} 600"))
+      expect ask("a", "stop {key}") == "ok"
+      shifted = ask("a", "shift 25kHz from {setup}")
+      expect ask("a", "wait") == "ok setup={setup + 1}"
+    }
+
+    expect shifted.starts_with("band sky=1418075000..1422075000 feed=l\n")
+    expect shifted.contains(" lo2=336075000 ") and shifted.contains(" db1=29 db2=17 ")
+    expect setup_in(shifted) == "4"
+    expect ask("a", "spectrum").starts_with("channel 0 sky=1418575000 dbm=-33.6 rfi=none\n")
+  })
+}
+
+test "a band that's tuned to the edge of if1 can only shift away from it" with scenarios {
+  with_warm_server(() => {
+    expect ask("a", "tune 1665MHz 20MHz 4")
+      .contains("\nstage1 lo1=2110000000 mix1=high_side if1=435000000..455000000\n")
+    expect ask("a", "shift -1")
+      == "error filter: if1=435000001..455000001 isn't within 345000000..455000000"
+    expect outcome("a", "shift 1").starts_with("ok setup=2 ")
+  })
+}
+
+test "small shifts walk the band to the edge of if2" with scenarios {
+  with_warm_server(() => {
+    expect setup_in(ask("a", "tune 1420MHz 95.99MHz 1")) == "1"
+    for setup in 2..=10 {
+      expect outcome("a", "shift 499").starts_with("ok setup={setup} ")
+    }
+
+    expect ask("a", "shift 499")
+      .contains("\nstage2 lo2=336000000 mix2=low_side if2=16009990..111999990\n")
+    expect ask("a", "shift 499")
+      == "error filter: if2=16010489..112000489 isn't within 16000000..112000000"
   })
 }
 

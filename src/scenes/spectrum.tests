@@ -1,6 +1,6 @@
 // What `spectrum` gives, and when.
 import server/scenarios { wait }
-import /src/main { with_server }
+import /src/main { with_server, with_warm_server }
 import ./client { ask, key_in, outcome, tune_and_wait }
 
 // Channel 2 has only noise: 2 MHz is -122.6 dBm at the feed, and the chain adds 46 + 10 + 5 dB.
@@ -20,6 +20,24 @@ test "a flipped spectrum runs down the sky, and names its interferers" with scen
       channel 8 sky=1603000000 dbm=-37.0 rfi=glonass_l1
       channel 9 sky=1601000000 dbm=-37.0 rfi=glonass_l1
       ok setup=2
+      """
+  })
+}
+
+test "a spectrum at the chosen settings and gains shows Iridium and GLONASS" with scenarios {
+  with_warm_server(() => {
+    expect outcome("a", "tune 1612.231MHz 32MHz 8") == "ok setup=1 state=locking ms_left=2410"
+    expect ask("a", "wait") == "ok setup=1"
+    expect ask("a", "spectrum") == """
+      channel 0 sky=1626231000 dbm=-19.0 rfi=iridium
+      channel 1 sky=1622231000 dbm=-17.4 rfi=iridium
+      channel 2 sky=1618231000 dbm=-17.4 rfi=iridium
+      channel 3 sky=1614231000 dbm=-29.8 rfi=iridium
+      channel 4 sky=1610231000 dbm=-54.6 rfi=none
+      channel 5 sky=1606231000 dbm=-33.5 rfi=glonass_l1
+      channel 6 sky=1602231000 dbm=-30.0 rfi=glonass_l1
+      channel 7 sky=1598231000 dbm=-32.5 rfi=glonass_l1
+      ok setup=1
       """
   })
 }
