@@ -3,13 +3,14 @@
 part secrecy
 
 import ./command { Command }
+import ./lock { is_timed_right }
 import ./planner { Untunable }
 import ./power { no_gain }
+import ./receiver { Receiver, Refusal }
 import ./reply
 import ./slice { Uneven }
 import ./survey { ReportRefusal }
 import ./tuning { Flaw }
-import ./receiver { Receiver, Refusal, is_timed_right }
 
 // `new_key` is the recording's key, if the command starts one.
 pub fn run(edit receiver: Receiver, request: Command, new_key: Str, now: MonotonicTime) -> Text {

@@ -34,6 +34,27 @@ pub spec fn earliest_lock(
   start + (megahertz * 1ms + oscillator.settling)
 }
 
+// An oscillator that moves is unlocked for its lock time, and no longer if it was at rest. One that
+// doesn't move keeps its lock, and no lock is ever brought forward. This mustn't share
+// `relock`, which it checks.
+pub spec fn is_timed_right(lock: Lock, previous: Lock?, start: MonotonicTime) -> Bool {
+  from = previous?.frequency else lock.oscillator.range.low
+  due = earliest_lock(lock.oscillator, from, start, lock.frequency)
+  was = previous else return lock.at == due
+  if lock.frequency == was.frequency { return lock.at == was.at }
+  if was.at <= start { lock.at == due } else { lock.at >= max(due, was.at) }
+}
+
+// `previous` is none if the oscillator has never been set.
+pub fn relock(
+  oscillator: Oscillator,
+  previous: Lock?,
+  frequency: Int,
+  start: MonotonicTime,
+) -> Lock {
+  previous?.moved_to(frequency, start) else Lock(oscillator, frequency, start)
+}
+
 // Its first setting, which it slews to from the bottom of its range.
 pub fn Lock.new(oscillator: Oscillator, frequency: Int, start: MonotonicTime) -> Lock {
   from = oscillator.range.low

@@ -2,8 +2,7 @@
 // locking and recordings end at deadlines, so nothing has to run in the background.
 import sha256
 import ./band { Offset }
-import ./hardware { Oscillator }
-import ./lock { Lock, earliest_lock }
+import ./lock { Lock, is_timed_right, relock }
 import ./power { Gains, Overload, no_gain }
 import ./survey { Report, Survey }
 import ./tuning { Tuning }
@@ -206,18 +205,21 @@ pub fn Receiver.tune(edit self, tuning: Tuning, now: MonotonicTime) {
 }
 
 // The client may name the setup that it means to adjust, since another may have retuned meanwhile.
-fn Receiver.setup_to_adjust(self, from: Int?, now: MonotonicTime) -> Setup {
+fn Receiver.setup_to_adjust(self, from_setup: Int?, now: MonotonicTime) -> Setup {
   if @recording is not none { fail Refusal.not_now(@state(now)) }
   setup = @setup else fail Refusal.not_now(@state(now))
-  if from is some(number) and number != setup.number { fail Refusal.setup_changed(setup.number) }
+  if from_setup is some(number) and number != setup.number {
+    fail Refusal.setup_changed(setup.number)
+  }
+
   setup
 }
 
 // The gains are kept, so the moved band has to be taken at those.
-pub fn Receiver.shift(edit self, offset: Offset, from: Int?, now: MonotonicTime) {
+pub fn Receiver.shift(edit self, offset: Offset, from_setup: Int?, now: MonotonicTime) {
   claim if (old @recording) is none
       and (old @setup) is some(was)
-      and (from is none or from == was.number)
+      and (from_setup is none or from_setup == was.number)
       and was.tuning.shifted(offset) returns moved
       and @can_take(moved, was.gains) {
     lock = was.second.moved_to(moved.route.second.oscillator, max(now, @warm_at))
@@ -230,7 +232,7 @@ pub fn Receiver.shift(edit self, offset: Offset, from: Int?, now: MonotonicTime)
     is_timed_right(setup.second, (old @setup)?.second, max(now, @warm_at))
   }
 
-  setup = @setup_to_adjust(from, now)
+  setup = @setup_to_adjust(from_setup, now)
   tuning = setup.tuning.shifted(offset)
   @refuse_overload(tuning, setup.gains)
   second = setup.second.moved_to(tuning.route.second.oscillator, max(now, @warm_at))
@@ -238,28 +240,14 @@ pub fn Receiver.shift(edit self, offset: Offset, from: Int?, now: MonotonicTime)
   @setup = Setup { ..setup, number: setup.number + 1, tuning, second }
 }
 
-// An oscillator that moves is unlocked for its lock time, and no longer if it was at rest. One that
-// doesn't move keeps its lock, and no lock is ever brought forward.
-pub spec fn is_timed_right(lock: Lock, previous: Lock?, start: MonotonicTime) -> Bool {
-  from = previous?.frequency else lock.oscillator.range.low
-  due = earliest_lock(lock.oscillator, from, start, lock.frequency)
-  was = previous else return lock.at == due
-  if lock.frequency == was.frequency { return lock.at == was.at }
-  if was.at <= start { lock.at == due } else { lock.at >= max(due, was.at) }
-}
-
-fn relock(oscillator: Oscillator, previous: Lock?, frequency: Int, start: MonotonicTime) -> Lock {
-  previous?.moved_to(frequency, start) else Lock(oscillator, frequency, start)
-}
-
 // With no gains given, it goes back to the ones that it would choose.
-pub fn Receiver.set_gains(edit self, wanted: Gains?, from: Int?, now: MonotonicTime) {
+pub fn Receiver.set_gains(edit self, wanted: Gains?, from_setup: Int?, now: MonotonicTime) {
   claim @setup?.tuning == (old @setup)?.tuning
 
   // Any gains that overload nothing are taken as they are, once it's tuned and not recording.
   claim if (old @recording) is none
       and (old @setup) is some(was)
-      and (from is none or from == was.number) {
+      and (from_setup is none or from_setup == was.number) {
     asked = wanted else power.choose_gains(was.tuning.route, @survey.interferers)
     succeeds == @can_take(was.tuning, asked)
       and if succeeds { @setup?.gains == asked and @setup?.number == was.number + 1 }
@@ -267,7 +255,7 @@ pub fn Receiver.set_gains(edit self, wanted: Gains?, from: Int?, now: MonotonicT
     fails
   }
 
-  setup = @setup_to_adjust(from, now)
+  setup = @setup_to_adjust(from_setup, now)
   gains = wanted else power.choose_gains(setup.tuning.route, @survey.interferers)
   @refuse_overload(setup.tuning, gains)
   @is_spoiled = false
