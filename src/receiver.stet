@@ -52,8 +52,8 @@ pub type Receiver {
   }
 
   // Only a tuning touches lo1's lock, and only a tuning or a shift touches lo2's.
-  claim every method except [tune] { @setup?.first == (old @setup)?.first }
-  claim every method except [tune, shift] { @setup?.second == (old @setup)?.second }
+  claim every pub method except [tune] { @setup?.first == (old @setup)?.first }
+  claim every pub method except [tune, shift] { @setup?.second == (old @setup)?.second }
 
   // Nothing moves the end of the warm-up.
   claim every method {
@@ -191,28 +191,9 @@ pub fn Receiver.tune(edit self, tuning: Tuning, now: MonotonicTime) {
         == relock(:lo2, (old @setup)?.second, tuning.route.second.oscillator, max(now, @warm_at))
   }
 
-  if @recording is not none { fail Refusal.not_now(@state(now)) }
+  @refuse_if_recording(now)
   @refuse_overload(tuning, no_gain)
-  start = max(now, @warm_at)
-  @is_spoiled = false
-  @setup = Setup {
-    number: (@setup?.number else @base_number) + 1,
-    tuning,
-    gains: power.choose_gains(tuning.route, @survey.interferers),
-    first: relock(:lo1, @setup?.first, tuning.route.first.oscillator, start),
-    second: relock(:lo2, @setup?.second, tuning.route.second.oscillator, start),
-  }
-}
-
-// The client may name the setup that it means to adjust, since another may have retuned meanwhile.
-fn Receiver.setup_to_adjust(self, from_setup: Int?, now: MonotonicTime) -> Setup {
-  if @recording is not none { fail Refusal.not_now(@state(now)) }
-  setup = @setup else fail Refusal.not_now(@state(now))
-  if from_setup is some(number) and number != setup.number {
-    fail Refusal.setup_changed(setup.number)
-  }
-
-  setup
+  @put_in_force(tuning, power.choose_gains(tuning.route, @survey.interferers), now)
 }
 
 // The gains are kept, so the moved band has to be taken at those.
@@ -235,9 +216,7 @@ pub fn Receiver.shift(edit self, offset: Offset, from_setup: Int?, now: Monotoni
   setup = @setup_to_adjust(from_setup, now)
   tuning = setup.tuning.shifted(offset)
   @refuse_overload(tuning, setup.gains)
-  second = setup.second.moved_to(tuning.route.second.oscillator, max(now, @warm_at))
-  @is_spoiled = false
-  @setup = Setup { ..setup, number: setup.number + 1, tuning, second }
+  @put_in_force(tuning, setup.gains, now)
 }
 
 // With no gains given, it goes back to the ones that it would choose.
@@ -258,8 +237,39 @@ pub fn Receiver.set_gains(edit self, wanted: Gains?, from_setup: Int?, now: Mono
   setup = @setup_to_adjust(from_setup, now)
   gains = wanted else power.choose_gains(setup.tuning.route, @survey.interferers)
   @refuse_overload(setup.tuning, gains)
+  @put_in_force(setup.tuning, gains, now)
+}
+
+// The client may name the setup that it means to adjust, since another may have retuned meanwhile.
+fn Receiver.setup_to_adjust(self, from_setup: Int?, now: MonotonicTime) -> Setup {
+  @refuse_if_recording(now)
+  setup = @setup else fail Refusal.not_now(@state(now))
+  if from_setup is some(number) and number != setup.number {
+    fail Refusal.setup_changed(setup.number)
+  }
+
+  setup
+}
+
+fn Receiver.refuse_if_recording(self, now: MonotonicTime) {
+  if @recording is not none { fail Refusal.not_now(@state(now)) }
+}
+
+// Every change of settings ends here, once nothing can refuse it. An oscillator that doesn't move
+// keeps its lock.
+fn Receiver.put_in_force(edit self, tuning: Tuning, gains: Gains, now: MonotonicTime) {
+  proved require @recording is none
+
+  start = max(now, @warm_at)
+  @setup = Setup {
+    number: (@setup?.number else @base_number) + 1,
+    tuning,
+    gains,
+    first: relock(:lo1, @setup?.first, tuning.route.first.oscillator, start),
+    second: relock(:lo2, @setup?.second, tuning.route.second.oscillator, start),
+  }
+
   @is_spoiled = false
-  @setup = Setup { ..setup, number: setup.number + 1, gains }
 }
 
 // The client names the setup that it means to record, since another may have retuned meanwhile.
@@ -282,7 +292,7 @@ pub fn Receiver.record(
     @recording is some(started) and started.key == key and started.ends_at == now + seconds * 1s
   }
 
-  if @recording is not none { fail Refusal.not_now(@state(now)) }
+  @refuse_if_recording(now)
   current = @settled_setup(now)
   if current.number != number { fail Refusal.setup_changed(current.number) }
   @refuse_overload(current.tuning, current.gains)
