@@ -138,11 +138,15 @@ pub fn Receiver.settled_setup(self, now: MonotonicTime) -> Setup {
   fail Refusal.not_now(@state(now))
 }
 
-// A report can overload the setup in force, since it never changes the gains.
-pub fn Receiver.overload(self) -> Overload? {
-  setup = try @setup
-  power.overload(setup.tuning.route, setup.gains, @survey.interferers)
+// Every question about an overload comes down to this one.
+fn overload_at(tuning: Tuning, gains: Gains, survey: Survey) -> Overload? {
+  power.overload(tuning.route, gains, survey.interferers)
 }
+
+fn Setup.overload(self, survey: Survey) -> Overload? { overload_at(@tuning, @gains, survey) }
+
+// A report can overload the setup in force, since it never changes the gains.
+pub fn Receiver.overload(self) -> Overload? { @setup?.overload(@survey) }
 
 // The setup, if the receiver's output can be trusted.
 pub fn Receiver.trusted_setup(self, now: MonotonicTime) -> Setup {
@@ -154,12 +158,10 @@ pub fn Receiver.trusted_setup(self, now: MonotonicTime) -> Setup {
 pub fn Receiver.refuse_overload(self, tuning: Tuning, gains: Gains) {
   claim succeeds == @can_take(tuning, gains)
 
-  if power.overload(tuning.route, gains, @survey.interferers) is some(overload) {
-    fail Refusal.overload(overload)
-  }
+  if overload_at(tuning, gains, @survey) is some(overload) { fail Refusal.overload(overload) }
 }
 
-// Neither stage would be overloaded. This mustn't share power.overload, which it checks.
+// Neither stage would be overloaded. This mustn't share `overload_at`, which it checks.
 pub spec fn Receiver.can_take(self, tuning: Tuning, gains: Gains) -> Bool {
   levels = power.levels(tuning.route, gains, @survey.interferers)
   levels.first <= -10 and levels.second <= 0
@@ -332,10 +334,10 @@ pub fn Receiver.remove_report(edit self, name: Str) {
   if is_spoiling(@recording, @setup, @survey) { @is_spoiled = true }
 }
 
+// This can't be a method. It's called when the survey has changed but `is_spoiled` hasn't yet, and
+// a Receiver can't be passed on while its claims may be broken.
 fn is_spoiling(recording: Recording?, setup: Setup?, survey: Survey) -> Bool {
-  recording is not none
-    and setup is some(recorded)
-    and power.overload(recorded.tuning.route, recorded.gains, survey.interferers) is not none
+  recording is not none and setup?.overload(survey) is not none
 }
 
 // Ends a recording whose time is up. Call it before the other methods, with the same `now`.
