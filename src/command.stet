@@ -1,14 +1,13 @@
 // Parses the lines that clients send.
-import ./band { Band, Hz, Offset, mhz }
+import ./band { Band, Hz, Offset }
 import ./hardware { Feed, Gain, max_gain }
-import ./interference { Interferer }
 import ./mixer { Conversion, Mixer }
 import ./planner { Request }
 import ./power { Gains }
 import ./receiver { RecordingSeconds, max_recording_seconds }
+import ./report { Report, checked_report, report_usage }
 import ./route { Route }
 import ./slice { ChannelCount, max_channels }
-import ./survey { Report }
 
 pub type Command =
   | feeds
@@ -37,10 +36,6 @@ pub spec fn Command.named_setup(self) -> Int? {
 pub type BadLine = unknown_command | usage(Text)
 
 const request_usage: Text = "CENTER WIDTH CHANNELS [FEED LO1 MIX1 LO2 MIX2], in whole hertz, with 1 to {max_channels} channels"
-
-pub const max_name_size = 24
-
-const report_usage: Text = "NAME LOW HIGH DBM, where NAME is 1 to {max_name_size} of a-z, 0-9 and _ and isn't none, LOW is below HIGH, HIGH is at most 4GHz, and DBM is a whole number from -150 to -30"
 
 table Verb | usage: Text {
   feeds    | "feeds"
@@ -141,19 +136,7 @@ fn parse_gain(word: Str) -> Gain? { Gain.of(try word.parse_digits(10)) }
 fn parse_report(words: [Str]) -> Report? {
   [name, low, high, strength] = words else return none
   band = Band { low: try parse_frequency(low), high: try parse_frequency(high) }
-  dbm = try strength.to_int()
-  if not (is_name(name) and band.low < band.high <= 4000 * mhz and -150 <= dbm <= -30) {
-    return none
-  }
-
-  Interferer { name, band, dbm, origin: :reported }
-}
-
-// A spectrum puts commas between names, and says `none` of a channel that has no interferer.
-fn is_name(word: Str) -> Bool {
-  1 <= word.size <= max_name_size
-    and word != "none"
-    and word.bytes.all(byte => byte is 'a'..='z' | '0'..='9' | '_')
+  checked_report(name, band, try strength.to_int())
 }
 
 // The last place of each is one hertz, and reading one refuses anything finer.

@@ -1,3 +1,5 @@
+import ./interference { Interferer }
+
 test "a frequency reads exactly in every unit" (frequency: Hz) {
   expect parse_frequency("{frequency}") == frequency
   expect parse_frequency("{frequency}Hz") == frequency

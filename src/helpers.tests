@@ -5,7 +5,6 @@ import ./interference { Interferer, built_in }
 import ./mixer { Conversion, Mixer }
 import ./route { Route }
 import ./slice { ChannelCount, Slice }
-import ./survey { Report }
 
 pub fn route_in_mhz(feed: Feed, first: (Int, Conversion), second: (Int, Conversion)) -> Route {
   Route {
@@ -19,7 +18,9 @@ pub fn slice_in_mhz(center: Int, width: Int, channels: ChannelCount = 4) -> Slic
   Slice { center: center * mhz, width: width * mhz, channels }
 }
 
-pub fn report_in_mhz(low: Int, high: Int, dbm: Int) -> Report {
+// This needn't keep to the limits of a Report, since the planner and the levels take any
+// interferer.
+pub fn report_in_mhz(low: Int, high: Int, dbm: Int) -> Interferer {
   Interferer { name: "x", band: Band.in_mhz(low, high), dbm, origin: :reported }
 }
 

@@ -4,7 +4,8 @@ import sha256
 import ./band { Offset }
 import ./lock { Lock, is_timed_right, relock }
 import ./power { Gains, Overload, no_gain }
-import ./survey { Report, Survey }
+import ./report { Report }
+import ./survey { Survey }
 import ./tuning { Tuning }
 
 // The settings in force. Each change gets the next number.

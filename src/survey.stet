@@ -1,9 +1,8 @@
 // The list of interferers that the receiver goes by: the built-in ones, and those reported since.
 import ./interference { Interferer, built_in }
+import ./report { Report }
 
 pub const max_reports = 100
-
-pub type Report = Interferer where it.origin is :reported
 
 pub type Survey { pub readonly interferers: List<Interferer> }
   // They're in order of low edge, and then of name.

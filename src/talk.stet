@@ -5,11 +5,12 @@ import net
 import shared_state { SharedState }
 import tasks
 import server/listener
-import ./command { Command, max_name_size }
+import ./command { Command }
 import ./control
 import ./planner { Untunable }
 import ./receiver { Receiver, Refusal }
 import ./reply
+import ./report { max_name_size }
 import ./slice { Uneven, max_channels }
 import ./survey { ReportRefusal, max_reports }
 import ./tuning { Flaw }
