@@ -60,9 +60,7 @@ pub fn parse(line: [u8]) -> Command {
 }
 
 // Reads what would follow `rfi add`.
-pub fn parse_report_line(line: [u8]) -> Report {
-  parse_report(line.utf8_lossy().words().list()) else fail BadLine.usage(report_usage)
-}
+pub fn parse_report_line(line: [u8]) -> Report? { parse_report(line.utf8_lossy().words().list()) }
 
 fn parse_arguments(verb: Verb, arguments: [Str]) -> Command? {
   match (verb, arguments) {

@@ -50,6 +50,6 @@ fn main() {
 fn read_survey(file: cli.File) -> Survey {
   contents = io.read(file.path()) catch e { fail config.exit_error(2, "can't read {e}") }
   report_file.parse(contents) catch line {
-    fail config.exit_error(2, "{file} line {line.number}: {line.reason}")
+    fail config.exit_error(2, "{file} line {line.number}: {line.reason()}")
   }
 }

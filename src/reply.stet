@@ -10,7 +10,7 @@ import ./receiver { Receiver, Refusal, Setup, State }
 import ./route { Route }
 import ./slice { Uneven }
 import ./spectrum { Channel }
-import ./survey { ReportRefusal, max_reports }
+import ./survey { ReportRefusal }
 import ./tuning { Flaw, Tuning }
 
 pub fn error(code: Str, explanation: Str) -> Text { "error {code}: {explanation}\n" }
@@ -65,13 +65,7 @@ pub fn refused(refusal: Refusal) -> Text {
 pub const closed_during_wait: Text =
   error("not_now", "you closed the connection, or its sending half, during a wait")
 
-pub fn report_refused(refusal: ReportRefusal) -> Text {
-  match refusal {
-    :name_taken => error("name_taken", "another interferer has that name")
-    :too_many => error("too_many", "{max_reports} reports stand already")
-    :not_reported => error("not_reported", "no report has that name")
-  }
-}
+pub fn report_refused(refusal: ReportRefusal) -> Text { error(refusal.name, refusal.explanation) }
 
 pub fn feeds() -> Text { Feed.all.map(feed_line).join("") + done }
 

@@ -14,7 +14,7 @@ expect reported_names(concat(["# 30", [0xb0], " south\na 1 2 -90\n"])) == ["a"]
 
 fn expect_refusal(contents: [u8], number: Int, code: Str) {
   _ = parse(contents) catch refused {
-    expect refused.number == number and refused.reason.starts_with("error {code}: ")
+    expect refused.number == number and refused.reason().starts_with("error {code}: ")
     return
   }
 

@@ -23,7 +23,12 @@ spec fn is_in_order(first: Interferer, second: Interferer) -> Bool {
     or (first.band.low == second.band.low and first.name <= second.name)
 }
 
-pub type ReportRefusal = name_taken | too_many | not_reported
+// The name of each is its error code.
+pub table ReportRefusal | explanation: Text {
+  name_taken            | "another interferer has that name"
+  too_many              | "{max_reports} reports stand already"
+  not_reported          | "no report has that name"
+}
 
 pub fn Survey.new() -> Survey {
   claim result.interferers == built_in
