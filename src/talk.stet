@@ -19,18 +19,12 @@ pub shared port Shared = SharedState<Receiver>
 
 const max_line_size = 1024
 
-// A channel's line has under 80 bytes besides the reports that it names, and the text is copied as
-// it grows.
-fn spectrum_memory(reports: Int) -> Int { 3 * (80 + reports * (max_name_size + 1)) * max_channels }
+// A shutdown doesn't interrupt a pause, so a wait is made of short ones, and looks for a shutdown
+// after each. At this length its client is answered promptly, well within `shutdown_timeout`.
+const shutdown_check_interval = 250ms
 
-// Reports can make a spectrum 30 times as large. That's rare, so such a spectrum waits for its
-// memory, and doesn't count toward how many clients fit.
-pub const options: listener.Options = listener.Options {
-  files_per_connection: 0,
-  memory_per_connection: spectrum_memory(reports: 0),
-  shutdown_timeout: 4s,
-  limits: tasks.Limits { cpu: :per_slice(10s), memory: spectrum_memory(max_reports) + (1 << 20) },
-}
+// The client's sending half, as far as its waits could see.
+type Sender = open | closed
 
 pub fn handle_connection(edit connection: listener.Connection) {
   // No command gets around the receiver's rules by making a new one.
@@ -51,9 +45,9 @@ pub fn handle_connection(edit connection: listener.Connection) {
     if request is :record(_, _) { wait_until_settled never returned :closed }
   }
 
-  var has_closed = false
+  var sender = Sender.open
   loop {
-    invariant has_closed == (wait_until_settled returned :closed)
+    invariant (sender is :closed) == (wait_until_settled returned :closed)
 
     connection.mark_idle()  // A shutdown doesn't wait for a connection that is between requests.
     line = connection.read_line(max_line_size)
@@ -65,56 +59,19 @@ pub fn handle_connection(edit connection: listener.Connection) {
       continue
     }
 
-    if request is :record(_, _) and has_closed {
-      connection.send(reply.closed_during_wait)
-      continue
+    // A command runs in an instant, so any waiting is done here, before it.
+    match request {
+      :wait => sender = wait_until_settled(edit connection, sender)
+      :spectrum => reserve_for_spectrum(edit connection)
+      :record(_, _) if sender is :closed => {
+        connection.send(reply.closed_during_wait)
+        continue
+      }
+      else => {}
     }
 
-    if request is :wait and wait_until_settled(edit connection) is :closed { has_closed = true }
-    if request is :spectrum { reserve_for_spectrum(edit connection) }
     connection.send(answer(request))
   }
-}
-
-// The client's sending half, as far as a wait could see.
-type Sender = open | closed
-
-// The deadline is fixed at the start, so other clients' retuning can't make a wait endless. A close
-// doesn't cut it short, since the commands behind it still count on it.
-fn wait_until_settled(edit connection: listener.Connection) -> Sender {
-  connection.flush()
-  deadline = shared_state.read(Shared, state => state.settled_at())
-  var sender = Sender.open
-  while Clock.monotonic() < deadline and not listener.is_draining() {
-    pause = min(deadline - Clock.monotonic(), 250ms)
-    match sender {
-      :open => sender = watch_sender(edit connection, pause)
-      :closed => if tasks.sleep(pause) is not :woke { break }
-    }
-  }
-
-  sender
-}
-
-fn watch_sender(edit connection: listener.Connection, timeout: Duration) -> Sender {
-  ended = connection.wait_for(tasks.Notify.new(), timeout, () => false) catch :aborted {
-    return :closed  // The commands that came before a reset still run.
-  }
-
-  if ended is :peer_closed { :closed } else { :open }
-}
-
-// More may be reported while it waits for memory, so it counts them again afterward.
-fn reserve_for_spectrum(edit connection: listener.Connection) {
-  loop {
-    reports = report_count()
-    connection.reserve_memory(spectrum_memory(reports))
-    if report_count() <= reports { return }
-  }
-}
-
-fn report_count() -> Int {
-  shared_state.read(Shared, state => state.survey.report_count())
 }
 
 fn answer(request: Command) -> Text {
@@ -146,6 +103,63 @@ fn answer(request: Command) -> Text {
       ReportRefusal(refusal) => reply.report_refused(refusal)
     }
   }
+}
+
+// Returns what's known of the sender afterward. The deadline is fixed at the start, so other
+// clients' retuning can't make a wait endless. A close doesn't cut it short, since the commands
+// behind it still count on it.
+fn wait_until_settled(edit connection: listener.Connection, known: Sender) -> Sender {
+  claim if succeeds and known is :closed { result is :closed }
+
+  connection.flush()
+  deadline = shared_state.read(Shared, state => state.settled_at())
+  var sender = known
+  while Clock.monotonic() < deadline and not listener.is_draining() {
+    pause = min(deadline - Clock.monotonic(), shutdown_check_interval)
+    match sender {
+      :open => sender = watch_sender(edit connection, pause)
+      :closed => if tasks.sleep(pause) is not :woke { break }
+    }
+  }
+
+  sender
+}
+
+// `wait_for` is used because it sees a close even from behind unread commands. It also waits for a
+// condition, and there's none here. So it gets a Notify that nobody wakes and a test that's never
+// true, which leaves only a close or the timeout to end it.
+fn watch_sender(edit connection: listener.Connection, timeout: Duration) -> Sender {
+  ended = connection.wait_for(tasks.Notify.new(), timeout, () => false) catch :aborted {
+    return :closed  // The commands that came before a reset still run.
+  }
+
+  if ended is :peer_closed { :closed } else { :open }
+}
+
+// A channel's line has under 80 bytes besides the reports that it names, and the text is copied as
+// it grows.
+fn spectrum_memory(reports: Int) -> Int { 3 * (80 + reports * (max_name_size + 1)) * max_channels }
+
+// Reports can make a spectrum 30 times as large. That's rare, so such a spectrum waits for its
+// memory, and doesn't count toward how many clients fit.
+pub const options: listener.Options = listener.Options {
+  files_per_connection: 0,
+  memory_per_connection: spectrum_memory(reports: 0),
+  shutdown_timeout: 4s,
+  limits: tasks.Limits { cpu: :per_slice(10s), memory: spectrum_memory(max_reports) + (1 << 20) },
+}
+
+// More may be reported while it waits for memory, so it counts them again afterward.
+fn reserve_for_spectrum(edit connection: listener.Connection) {
+  loop {
+    reports = report_count()
+    connection.reserve_memory(spectrum_memory(reports))
+    if report_count() <= reports { return }
+  }
+}
+
+fn report_count() -> Int {
+  shared_state.read(Shared, state => state.survey.report_count())
 }
 
 // The listener calls this whenever a connection ends, unless handle_connection returned normally.

@@ -90,6 +90,15 @@ test "nobody records from behind a wait, however and whenever they left it" (
   })
 }
 
+test "a close is remembered through a later wait, which still lasts its time" with scenarios {
+  with_warm_server(() => {
+    expect setup_in(ask("a", "tune 1420MHz 4MHz 4")) == "1"
+    socket = net.connect("127.0.0.1", scenarios.port)
+    socket.add("wait\nshift 25kHz\nwait\nrecord 2 60\n")
+    expect finish_sending(socket).last_items(2) == ["ok setup=2", abandoned]
+  })
+}
+
 test "the other commands behind a wait still run, even after a reset" with scenarios {
   with_warm_server(() => {
     expect setup_in(ask("a", "tune 1420MHz 4MHz 4")) == "1"
