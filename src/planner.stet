@@ -93,7 +93,10 @@ fn clean_tunings(slice: Slice) -> List<Tuning> {
   if feeds.is_empty() { fail Untunable.no_feed }
 
   var tunings = List<Tuning>(), reason = Untunable.too_wide
-  firsts = first_mixers(slice)
+
+  // This order doesn't affect the choice, which is `rank`'s. It decides which mirror a refusal
+  // names, since that's the first to be found.
+  firsts = first_mixers(slice).sorted_by(mixer => (off_center(slice, mixer), mixer.flips()))
   for at, first in firsts {
     invariant every tried in firsts[..at] {
       every feed in feeds { is_kept_if_clean(tunings, slice, feed, tried) }
@@ -128,9 +131,8 @@ spec fn has_first_stage(tunings: [Tuning], feed: Feed, first: Mixer) -> Bool {
   any tuning in tunings { tuning.route.feed == feed and tuning.route.first == first }
 }
 
-// Every setting that puts the slice inside the first filter, with the best centered first. The
-// others matter because moving off center can push a mirror out of the feed, or an interferer out
-// of the filter.
+// Every setting that puts the slice inside the first filter. Those that don't center it matter too,
+// because moving off center can push a mirror out of the feed, or an interferer out of the filter.
 fn first_mixers(slice: Slice) -> List<Mixer> {
   claim every mixer: Mixer {
     if fits_first_filter(slice, mixer) { result.has(mixer) }
@@ -152,7 +154,7 @@ fn first_mixers(slice: Slice) -> List<Mixer> {
     }
   }
 
-  mixers.sorted_by(mixer => (off_center(slice, mixer), mixer.flips()))
+  mixers
 }
 
 // Centering the slice in the second filter keeps this mixer's mirror outside the first filter,

@@ -119,13 +119,14 @@ test "chooses as the model does, all across the sky" {
   }
 }
 
+// These are in megahertz, apart from Strength, which is in dBm.
 type Center = Int where 50 <= it <= 3500
 type Width = Int where 1 <= it <= 96
-type Offset = Int where -130 <= it <= 130
+type Distance = Int where -130 <= it <= 130
 type Strength = Int where -150 <= it <= -30
 
 // Only the sky near the band, or near one of its mirrors, can reach the first filter.
-table Place    | shift: Int {
+table Place    | from_band: Int {
   band         | 0
   upper_mirror | 800
   lower_mirror | -800
@@ -134,11 +135,11 @@ table Place    | shift: Int {
 test "chooses as the model does, whatever is reported" (
   center: Center,
   width: Width,
-  reports: [(Place, Offset, Width, Strength); 3],
+  reports: [(Place, Distance, Width, Strength); 3],
 ) {
   var interferers = built_in
-  for (place, offset, span, dbm) in reports {
-    low = (center + place.shift + offset).abs()
+  for (place, distance, span, dbm) in reports {
+    low = (center + place.from_band + distance).abs()
     interferers.push(report_in_mhz(low, low + span, dbm))
     expect_choice_of_model(slice_in_mhz(center, width), interferers)
   }

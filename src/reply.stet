@@ -1,5 +1,6 @@
 // Words the replies. Each is any number of lines of data, and then a line that begins with `ok` or
-// `error`.
+// `error`. A function whose name ends in `_spec` never runs. It says what its namesake has to give,
+// and is written apart from it so that one slip can't change both.
 import ./band { Band }
 import ./command { BadLine }
 import ./hardware { Feed, first_filter, second_filter }
@@ -83,7 +84,7 @@ fn interferer_line(interferer: Interferer) -> Text {
 }
 
 pub fn plan(tuning: Tuning, interferers: [Interferer]) -> Text {
-  claim result == settings_lines(tuning) + rfi_lines(tuning, interferers) + "ok\n"
+  claim result == settings_lines(tuning) + landing_lines_spec(tuning, interferers) + "ok\n"
 
   settings_lines(tuning) + landing_lines(tuning, interferers) + done
 }
@@ -93,7 +94,7 @@ pub fn status(receiver: Receiver, now: MonotonicTime) -> Text {
     result
       == settings_lines(setup.tuning)
         + gain_line(setup, receiver.survey.interferers)
-        + rfi_lines(setup.tuning, receiver.survey.interferers)
+        + landing_lines_spec(setup.tuning, receiver.survey.interferers)
         + "ok setup={setup.number} {state_fields(receiver.state(now))}"
         + (if receiver.is_spoiled { " spoiled=true" } else { "" })
         + if receiver.can_take(setup.tuning, setup.gains) { "\n" } else { " overloaded=true\n" }
@@ -155,22 +156,12 @@ fn gain_line(setup: Setup, interferers: [Interferer]) -> Text {
   "gain db1={gains.first} db2={gains.second} if1_dbm={levels.first} if2_dbm={levels.second}\n"
 }
 
-// A line for each interferer that has a landing, and for no other.
-spec fn rfi_lines(tuning: Tuning, interferers: [Interferer]) -> [u8] {
-  interferers.flat_map(interferer => rfi_line(interferer, tuning))
-}
-
-spec fn rfi_line(interferer: Interferer, tuning: Tuning) -> [u8] {
-  landing = interferer.landing(tuning) else return []
-  "rfi {interferer.name} sky={landing.sky} if2={landing.sampled} channels={landing.first_channel}..{landing.last_channel}\n"
-}
-
 fn landing_lines(tuning: Tuning, interferers: [Interferer]) -> Text {
-  claim result == rfi_lines(tuning, interferers)
+  claim result == landing_lines_spec(tuning, interferers)
 
   var lines = ""
   for at, interferer in interferers {
-    invariant lines == interferers[..at].flat_map(earlier => rfi_line(earlier, tuning))
+    invariant lines == interferers[..at].flat_map(earlier => landing_line_spec(earlier, tuning))
 
     landing = interferer.landing(tuning) else continue
     channels = "{landing.first_channel}..{landing.last_channel}"
@@ -180,13 +171,29 @@ fn landing_lines(tuning: Tuning, interferers: [Interferer]) -> Text {
   lines
 }
 
+// A line for each interferer that has a landing, and for no other.
+spec fn landing_lines_spec(tuning: Tuning, interferers: [Interferer]) -> [u8] {
+  interferers.flat_map(interferer => landing_line_spec(interferer, tuning))
+}
+
+spec fn landing_line_spec(interferer: Interferer, tuning: Tuning) -> [u8] {
+  landing = interferer.landing(tuning) else return []
+  "rfi {interferer.name} sky={landing.sky} if2={landing.sampled} channels={landing.first_channel}..{landing.last_channel}\n"
+}
+
 pub fn channels(setup: Setup, interferers: [Interferer]) -> Text {
-  // A line for every channel, in order.
-  claim result == channel_lines(setup, interferers, setup.tuning.slice.channels) + settled(setup)
+  claim result
+    == channel_lines_spec(setup, interferers, setup.tuning.slice.channels) + settled(setup)
+
+  channel_lines(setup, interferers) + settled(setup)
+}
+
+fn channel_lines(setup: Setup, interferers: [Interferer]) -> Text {
+  claim result == channel_lines_spec(setup, interferers, setup.tuning.slice.channels)
 
   var lines = ""
   for number in 0..setup.tuning.slice.channels {
-    invariant lines == channel_lines(setup, interferers, number)
+    invariant lines == channel_lines_spec(setup, interferers, number)
 
     channel = spectrum.measure(setup.tuning, setup.gains, interferers, number)
     names = channel.interferers.map(interferer => interferer.name)
@@ -194,18 +201,22 @@ pub fn channels(setup: Setup, interferers: [Interferer]) -> Text {
     lines += "channel {number} sky={channel.sky} dbm={channel.dbm.to_fixed(1)} rfi={rfi}\n"
   }
 
-  lines + settled(setup)
+  lines
 }
 
-spec fn channel_lines(setup: Setup, interferers: [Interferer], count: Int) -> [u8] {
+// A line for each of the first `count` channels, in order.
+spec fn channel_lines_spec(setup: Setup, interferers: [Interferer], count: Int) -> [u8] {
   require 0 <= count <= setup.tuning.slice.channels
 
   range_list(0, count).flat_map(
-    number => channel_line(number, spectrum.measure(setup.tuning, setup.gains, interferers, number))
+    number => channel_line_spec(
+      number,
+      spectrum.measure(setup.tuning, setup.gains, interferers, number),
+    )
   )
 }
 
-spec fn channel_line(number: Int, channel: Channel) -> [u8] {
+spec fn channel_line_spec(number: Int, channel: Channel) -> [u8] {
   names = channel.interferers.map(interferer => interferer.name)
   "channel {number} sky={channel.sky} dbm={channel.dbm.to_fixed(1)} rfi=".bytes
     + (if names.is_empty() { "none".bytes } else { names.join(",").bytes })

@@ -30,7 +30,8 @@ pub fn measure(tuning: Tuning, gains: Gains, interferers: [Interferer], channel:
   }
 }
 
-// The `rfi` lines of `plan`, `tune` and `status` name the same channels as the spectrum does.
+// The `rfi` lines of `plan`, `tune`, `shift`, `gain` and `status` name the same channels as the
+// spectrum does.
 pub proof fn landings_match(
   tuning: Tuning,
   gains: Gains,

@@ -51,7 +51,7 @@ fn sweep(reach: (Int, Int), lo1: Int, lo2: Int) -> List<(Int, Int)> {
   tones
 }
 
-fn shifted(frequency: Int, oscillator: Int, conversion: Conversion) -> Int {
+fn mixed(frequency: Int, oscillator: Int, conversion: Conversion) -> Int {
   [frequency + oscillator, frequency - oscillator, oscillator - frequency][Int(conversion)]
 }
 
@@ -71,8 +71,8 @@ test "given settings are accepted exactly when a swept tone shows them to be cle
   second = each(Conversion.all)
   for lo1 in 100..=4000 by 10 {
     for lo2 in 250..=550 {
-      intermediate = shifted(center, lo1, first)
-      sampled = shifted(intermediate, lo2, second)
+      intermediate = mixed(center, lo1, first)
+      sampled = mixed(intermediate, lo2, second)
       fits = 355 <= intermediate <= 445 and 26 <= sampled <= 102
       tones = if fits { sweep(reach, lo1, lo2) } else { [] }
       is_clean = tones.count(tone => (tone.1 - sampled).abs() <= 10) == 21
