@@ -186,13 +186,7 @@ pub fn Receiver.tune(edit self, tuning: Tuning, now: MonotonicTime) {
       and is_timed_right(setup.second, (old @setup)?.second, max(now, @warm_at))
   }
 
-  // The locks depend on nothing else, which src/secrecy.stet relies on.
-  claim if succeeds and @setup is some(setup) {
-    setup.first
-        == relock(:lo1, (old @setup)?.first, tuning.route.first.oscillator, max(now, @warm_at))
-      and setup.second
-        == relock(:lo2, (old @setup)?.second, tuning.route.second.oscillator, max(now, @warm_at))
-  }
+  claim if succeeds { @has_setup_after(old self, now) }
 
   @refuse_if_recording(now)
   @refuse_overload(tuning, no_gain)
@@ -216,6 +210,8 @@ pub fn Receiver.shift(edit self, offset: Offset, from_setup: Int?, now: Monotoni
     is_timed_right(setup.second, (old @setup)?.second, max(now, @warm_at))
   }
 
+  claim if succeeds { @has_setup_after(old self, now) }
+
   setup = @setup_to_adjust(from_setup, now)
   tuning = setup.tuning.shifted(offset)
   @refuse_overload(tuning, setup.gains)
@@ -236,6 +232,8 @@ pub fn Receiver.set_gains(edit self, wanted: Gains?, from_setup: Int?, now: Mono
   } else {
     fails
   }
+
+  claim if succeeds { @has_setup_after(old self, now) }
 
   setup = @setup_to_adjust(from_setup, now)
   gains = wanted else power.choose_gains(setup.tuning.route, @survey.interferers)
@@ -363,6 +361,7 @@ pub spec fn Receiver.has_key(self, key: Str) -> Bool {
   @recording is some(running) and running.key == key
 }
 
+// This has to compare every field but the key.
 pub spec fn Receiver.differs_only_by_key(self, other: Receiver) -> Bool {
   @warm_at == other.warm_at
     and @base_number == other.base_number
@@ -370,4 +369,31 @@ pub spec fn Receiver.differs_only_by_key(self, other: Receiver) -> Bool {
     and @setup == other.setup
     and @is_spoiled == other.is_spoiled
     and @recording?.ends_at == other.recording?.ends_at
+}
+
+// A new setup follows from its tuning, its gains, the setup before it and the time, and from
+// nothing else. src/secrecy.stet relies on each method that makes one to claim this.
+spec fn Receiver.has_setup_after(self, before: Receiver, now: MonotonicTime) -> Bool {
+  start = max(now, before.warm_at)
+  @setup is some(made)
+    and made == setup_after(before.setup, before.next_number(), made.tuning, made.gains, start)
+}
+
+// This mustn't share `put_in_force`, which it checks.
+spec fn setup_after(
+  previous: Setup?,
+  number: Int,
+  tuning: Tuning,
+  gains: Gains,
+  start: MonotonicTime,
+) -> Setup {
+  opaque  // The proof about the key only needs equal arguments to give equal setups.
+
+  Setup {
+    number,
+    tuning,
+    gains,
+    first: relock(:lo1, previous?.first, tuning.route.first.oscillator, start),
+    second: relock(:lo2, previous?.second, tuning.route.second.oscillator, start),
+  }
 }

@@ -1,4 +1,16 @@
 // Proves that a recording's key doesn't show in what other clients are told. Nothing calls this.
+//
+// To keep it proved:
+// - A new field of Receiver or Recording goes in `differs_only_by_key`, and one of Setup in
+//   `setup_after`. Both are in src/receiver.stet.
+// - A new command needs no step here. Its method should claim exactly what it leaves in each field
+//   that it changes, so that the prover needn't work that out twice. For a new setup, that's
+//   `has_setup_after`.
+// - A new type of failure needs a case in `Told`.
+//
+// The search is near the prover's limit, so use `stet prove --thorough`, and commit proofs/found/.
+// If it runs out, add a step like the one below for just the field or the command that it names, as
+// in `prove if request is :status { is_same }`.
 part of control
 
 // Two receivers that differ only in their recordings' keys give the same reply to any command but
@@ -16,73 +28,9 @@ pub fn keeps_key_secret(
 
   is_same = told(edit one, request, new_key, now) == told(edit other, request, new_key, now)
 
-  // The receivers agree afterward. The search is too long unless it takes a field at a time.
-  prove one.survey == other.survey by {
-    unfold told
-    unfold run
-    cases request
-  }
-
-  prove one.setup?.number == other.setup?.number by {
-    unfold told
-    unfold run
-    cases request
-  }
-
-  prove one.setup?.tuning == other.setup?.tuning by {
-    unfold told
-    unfold run
-    cases request
-  }
-
-  prove one.setup?.gains == other.setup?.gains by {
-    unfold told
-    unfold run
-    cases request
-  }
-
-  prove one.setup?.first == other.setup?.first by {
-    unfold told
-    unfold run
-    cases request
-  }
-
-  prove one.setup?.second == other.setup?.second by {
-    unfold told
-    unfold run
-    cases request
-  }
-
+  // The receivers agree afterward, since no command copies the key into the rest of the receiver.
+  // From that, the prover sees that the replies agree too.
   prove one.differs_only_by_key(other) by {
-    unfold told
-    unfold run
-    cases request  // No command copies the key into the rest of the receiver.
-  }
-
-  // So do the replies. Those that are worded from the whole receiver each need their own search.
-  prove one.state(now) == other.state(now)
-  prove reply.status(one, now) == reply.status(other, now)
-  prove if request is :status { is_same } by {
-    unfold told
-    unfold run
-  }
-
-  prove if request is :gain(_, _) { is_same } by {
-    unfold told
-    unfold run
-  }
-
-  prove if request is :shift(_, _) { is_same } by {
-    unfold told
-    unfold run
-  }
-
-  prove if request is :tune(_) { is_same } by {
-    unfold told
-    unfold run
-  }
-
-  prove is_same by {
     unfold told
     unfold run
     cases request
